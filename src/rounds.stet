@@ -1,0 +1,52 @@
+// The routes for rounds.
+import error
+import json { Json }
+import server/http { Created, Reply, Request, Response, Staff }
+import server/verbs { Verbs }
+import ./minutes { WholeMinute }
+import ./state { database, Round }
+import ./timetable { Channel, Length }
+
+pub fn add_routes(edit router: http.Router<Text>) { router.write("POST /rounds", open) }
+
+data NewRound is Json {
+  closes_at: Moment,
+  starts_at: WholeMinute,
+  ends_at: WholeMinute,
+  gap_minutes: Length,
+}
+
+data RoundResponse is Json {
+  id: Text,
+  closes_at: Moment,
+  starts_at: Moment,
+  ends_at: Moment,
+  gap_minutes: Int,
+}
+
+fn response_for(id: Str, round: Round) -> RoundResponse {
+  RoundResponse {
+    id,
+    closes_at: round.closes_at,
+    starts_at: minutes.to_moment(round.channel.from),
+    ends_at: minutes.to_moment(round.channel.until),
+    gap_minutes: round.channel.gap,
+  }
+}
+
+fn NewRound.to_round(self, now: Moment) -> Round {
+  (from, until) = (minutes.from_moment(@starts_at), minutes.from_moment(@ends_at))
+  error.check(now < @closes_at, "closes_at must be in the future")
+  error.check(@closes_at <= @starts_at, "closes_at can't be after starts_at")
+  error.check(from < until, "ends_at must be after starts_at")
+  error.check(Length.of(until - from) is not none, "a round can't be longer than 31 days")
+  Round { closes_at: @closes_at, channel: Channel { from, until, gap: @gap_minutes } }
+}
+
+fn open(center: Staff<Text>, request: Request, new: NewRound) -> Response {
+  database.write(request, center, (state, tx) => {
+    (id, round) = (tx.new_id(), new.to_round(tx.now))
+    state.rounds.insert(id, round)
+    Created(response_for(id, round)).respond()
+  })
+}
