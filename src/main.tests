@@ -35,6 +35,39 @@ test "a round whose times make no sense is refused" {
   })
 }
 
+test "a round may touch another, but not overlap it" {
+  with_server(() => {
+    center = log_in("center")
+    _ = open_round(center)
+    for (starts_at, ends_at, status) in [
+      ("11:00", "12:01", 409),
+      ("22:59", "23:30", 409),
+      ("13:00", "14:00", 409),
+      ("11:00", "23:30", 409),
+      ("11:00", "12:00", 201),
+      ("23:00", "23:30", 201),
+    ] {
+      body = new_round(at("10:00"), at(starts_at), at(ends_at))
+      expect center.post("/rounds", body).status() == status
+    }
+  })
+}
+
+test "agents see the rounds, latest first" {
+  with_server(() => {
+    (center, ann) = (log_in("center"), sign_up("ann"))
+    id = open_round(center).text_at("id")
+    _ = center.post("/rounds", new_round(at("10:00"), at("10:00"), at("12:00")))
+
+    first = ann.get("/rounds?limit=1")
+    expect first.int_at("rounds.size") == 1 and first.text_at("rounds.0.id") == id
+    second = ann.get("/rounds?from={first.text_at("next")}")
+    expect second.text_at("rounds.0.starts_at") == at("10:00") and second.json_at("next") == "null"
+    expect ann.get("/rounds/{id}").text_at("closes_at") == at("11:00")
+    expect ann.get("/rounds/nothing").status() == 404
+  })
+}
+
 // A customer is one agent.
 fn set_up_customer(name: Str) -> Customer {
   (agent, spare, center) = (sign_up(name), log_in(name), log_in("center"))

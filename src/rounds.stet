@@ -1,13 +1,17 @@
 // The routes for rounds.
 import error
 import json { Json }
-import server/http { Created, Reply, Request, Response, Staff }
+import server/http { Created, Reply, Request, Response, SignedIn, Staff }
 import server/verbs { Verbs }
 import ./minutes { WholeMinute }
 import ./state { database, Round }
-import ./timetable { Channel, Length }
+import ./timetable { Channel, Length, max_length }
 
-pub fn add_routes(edit router: http.Router<Text>) { router.write("POST /rounds", open) }
+pub fn add_routes(edit router: http.Router<Text>) {
+  router.write("POST /rounds", open)
+  router.read("GET /rounds", list)
+  router.read("GET /rounds/:round_id", show)
+}
 
 data NewRound is Json {
   closes_at: Moment,
@@ -39,7 +43,7 @@ fn NewRound.to_round(self, now: Moment) -> Round {
   error.check(now < @closes_at, "closes_at must be in the future")
   error.check(@closes_at <= @starts_at, "closes_at can't be after starts_at")
   error.check(from < until, "ends_at must be after starts_at")
-  error.check(Length.of(until - from) is not none, "a round can't be longer than 31 days")
+  error.check(until - from <= max_length, "a round can't be longer than 31 days")
   Round { closes_at: @closes_at, channel: Channel { from, until, gap: @gap_minutes } }
 }
 
@@ -49,4 +53,23 @@ fn open(center: Staff<Text>, request: Request, new: NewRound) -> Response {
     state.rounds.insert(id, round)
     Created(response_for(id, round)).respond()
   })
+}
+
+type PageSize = Int where 1 <= it <= 200
+data Wanted is http.Query { from: Text = "", limit: PageSize = 50 }
+
+data RoundsResponse { rounds: List<RoundResponse>, next: Text? }
+RoundsResponse is Json { writes_null = true }
+
+// The round that starts last comes first.
+fn list(_: SignedIn<Text>, request: Request, wanted: Wanted) -> RoundsResponse {
+  database.read(request, state => {
+    rounds = state.rounds.all_by(it => it.start).reversed()
+    page = rounds.page(wanted.from, wanted.limit, (id, round) => response_for(id, round))
+    RoundsResponse { rounds: page.items, next: page.next }
+  })
+}
+
+fn show(_: SignedIn<Text>, request: Request, round_id: Str) -> RoundResponse {
+  database.read(request, state => response_for(round_id, error.found(state.rounds.get(round_id))))
 }

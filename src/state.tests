@@ -30,3 +30,11 @@ test "only the center runs rounds" {
   expect refusal(open, "ann", now, state => state.rounds.remove("r"))
     == "only the center runs rounds"
 }
+
+test "the longest round keeps the channel to its last minute" {
+  var long = State {}
+  channel = Channel { from: 100, until: 100 + max_length, gap: 0 }
+  long.rounds.put("r", Round { closes_at: closing, channel })
+  expect long.is_channel_taken("s", round_from(channel.until - 1).channel)
+  expect not long.is_channel_taken("s", round_from(channel.until).channel)
+}
