@@ -1,5 +1,7 @@
 // A service that reorders the ships waiting for a channel by their sealed costs of delay.
 import cores
+import error
+import json
 import settings
 import system
 import server/auth
@@ -9,16 +11,26 @@ import server/members
 import server/saved_state
 import ./accounts
 import ./rounds
+import ./ships
 import ./state { center_role, database }
 
 fn add_routes(edit router: http.Router<Text>) {
   accounts.add_routes(edit router)
   rounds.add_routes(edit router)
+  ships.add_routes(edit router)
   router.health("/healthz", () => true)
 }
 
 fn sign_in(request: http.SignInRequest) -> auth.SignIn<Text> {
   members.identify_caller(request, database.members())
+}
+
+// The library's format, and a field for each value that a refusal carries, such as a ship's name.
+fn errors(request: http.Request, failure: error.Error) -> http.Response {
+  (message, values) = failure.sentence() else return http.coded_errors(request, failure)
+  var body = json.object().put("error", failure.client_code()).put("message", message)
+  for (name, value) in values { body = body.put(name, value) }
+  http.json(failure.status, body.finish())
 }
 
 fn main() {
@@ -32,15 +44,7 @@ fn main() {
   with saved_state.Store = database.open() {
     members.add_admin_from_env("CENTER_NAME", "CENTER_PASSWORD", database, role: center_role)
     cores.each(config.core_count(port), _ => {
-      http.serve(
-        host,
-        port,
-        http_config,
-        sign_in,
-        http.coded_errors,
-        add_routes,
-        store: database.upkeep(),
-      )
+      http.serve(host, port, http_config, sign_in, errors, add_routes, store: database.upkeep())
     })
   }
 }

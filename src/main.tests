@@ -1,8 +1,11 @@
 // These tests run the real server on a simulated network, disk and clock.
 import server/access_test { Customer }
 import server/request_search
-import server/scenarios { anonymous }
-import ./scenes { at, center_settings, log_in, new_round, open_round, sign_up }
+import server/scenarios { anonymous, wait }
+import ./scenes {
+  as_emergency, at, center_settings, log_in, new_round, new_ship, on_tides, open_port, open_round,
+  sign_up,
+}
 
 with scenarios
 
@@ -68,16 +71,88 @@ test "agents see the rounds, latest first" {
   })
 }
 
-// A customer is one agent.
+test "ships line up by arrival behind emergencies, and an agent sees only their own" {
+  with_server(() => {
+    port = open_port()
+    _ = port.enter("Late", "ann", "10:30")
+    _ = port.enter("Deep", "bo", "10:00", on_tides([("15:00", "16:00")]))
+    _ = port.enter("Early", "ann", "10:10")
+    _ = port.enter("Tied", "bo", "10:30")
+    _ = port.enter("Rescue", "bo", "11:50", as_emergency)
+    expect port.queue_seen_by(port.center)
+      == ["Rescue 12:00", "Deep 15:00", "Early 13:00", "Late 14:00", "Tied 16:00"]
+    expect port.queue_seen_by(port.ann) == ["Early 13:00", "Late 14:00"]
+  })
+}
+
+test "only the center enters ships, and only before closing" {
+  with_server(() => {
+    port = open_port()
+    body = new_ship("Aurora", "ann", "10:00", as_emergency)
+    expect port.ann.post("{port.round}/ships", body).status() == 403
+    expect port.center.post("/rounds/nothing/ships", body).status() == 404
+    wait(2h)
+    expect port.center.post("{port.round}/ships", body).text_at("error") == "closed"
+  })
+}
+
+test "a ship needs an agent, a name of its own, and tide windows that make sense" {
+  with_server(() => {
+    port = open_port()
+    for agent in ["nobody", "center"] {
+      expect port.try_enter("Aurora", agent, "10:00").status() == 400
+    }
+
+    for tides in [
+      on_tides([]),
+      on_tides([("14:00", "13:00")]),
+      on_tides([("16:00", "17:00"), ("13:00", "14:00")]),
+      on_tides([("13:00", "14:00"), ("14:00", "15:00")]),
+      `,"tide_window":[]`,
+    ] {
+      expect port.try_enter("Aurora", "ann", "10:00", tides).status() == 400
+    }
+
+    _ = port.enter("Aurora", "ann", "10:00")
+    expect port.try_enter("AURORA", "bo", "10:00").text_at("error") == "duplicate_ship"
+  })
+}
+
+test "an entry that would strand a ship is refused, and names it" {
+  with_server(() => {
+    port = open_port()
+    _ = port.enter("Deep", "ann", "10:00", on_tides([("12:00", "13:00")]))
+    refused = port.try_enter("Earlier", "bo", "09:00")
+    expect refused.status() == 409 and refused.text_at("error") == "no_passage"
+    expect refused.text_at("ship") == "Deep"
+    expect port.try_enter("Too late", "bo", "22:01").text_at("ship") == "Too late"
+    expect port.queue_seen_by(port.center) == ["Deep 12:00"]
+  })
+}
+
+// A customer is one agent, who has a ship in a round on a day of their own.
 fn set_up_customer(name: Str) -> Customer {
   (agent, spare, center) = (sign_up(name), log_in(name), log_in("center"))
-  _ = open_round(center)
+  day = "2027-03-1{center.get("/rounds").int_at("rounds.size")}"
+  opened =
+    center.post("/rounds", new_round("{day}T00:00:00Z", "{day}T01:00:00Z", "{day}T23:00:00Z"))
+  ships = "/rounds/{opened.text_at("id")}/ships"
+  _ = center.post(ships, new_ship("{name} star", name, "10:00"))
   Customer {
     people: [agent],
     staff: [center],
-    staff_only: ["POST /rounds"],
+    staff_only: ["POST /rounds", "POST /rounds/:round_id/ships"],
     leavers: [(spare, spare.new_request("POST", "/logout", ""))],
   }
+}
+
+test "each route keeps agents apart" {
+  set_time_limit(5m)
+  access_test.run(with_server, set_up_customer, [
+    :shared("GET /rounds"),
+    :shared("GET /rounds/:round_id"),
+    :shared_input("GET /rounds/:round_id/ships", "round_id"),
+  ])
 }
 
 // This sends thousands of generated requests, and fails if one breaks a rule in state.stet, causes

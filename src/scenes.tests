@@ -29,3 +29,55 @@ pub fn new_round(closes_at: Str, starts_at: Str, ends_at: Str, gap_minutes: Int 
 pub fn open_round(center: TestClient) -> Reply {
   center.post("/rounds", new_round(at("11:00"), at("12:00"), at("23:00")))
 }
+
+// A ship that takes 50 minutes to pass. `more` is further members of the body, each after a comma.
+pub fn new_ship(name: Str, agent: Str, arrives: Str, more: Str = "") -> Text {
+  `{"name":"`
+    + name
+    + `","agent":"`
+    + agent
+    + `","arrives_at":"`
+    + at(arrives)
+    + `","passage_minutes":50`
+    + more
+    + "}"
+}
+
+pub const as_emergency = `,"is_emergency":true`
+
+pub fn on_tides(tides: [(Str, Str)]) -> Text {
+  windows = tides.map(
+    ((from, until)) => json.object().put("from", at(from)).put("until", at(until)).finish()
+  )
+  `,"tide_windows":[` + windows.join(",") + "]"
+}
+
+// An open round, its path, and two agents.
+pub data Port { center: TestClient, ann: TestClient, bo: TestClient, round: Text }
+
+pub fn open_port() -> Port {
+  center = log_in("center")
+  Port {
+    center,
+    ann: sign_up("ann"),
+    bo: sign_up("bo"),
+    round: "/rounds/{open_round(center).text_at("id")}",
+  }
+}
+
+pub fn Port.try_enter(self, name: Str, agent: Str, arrives: Str, more: Str = "") -> Reply {
+  @center.post("{@round}/ships", new_ship(name, agent, arrives, more))
+}
+
+// Returns the new ship's path.
+pub fn Port.enter(self, name: Str, agent: Str, arrives: Str, more: Str = "") -> Text {
+  "{@round}/ships/{@try_enter(name, agent, arrives, more).text_at("id")}"
+}
+
+// Each ship's name and its time under arrival order, as in "Aurora 12:00".
+pub fn Port.queue_seen_by(self, client: TestClient) -> List<Text> {
+  reply = client.get("{@round}/ships")
+  List.filled_by(reply.int_at("ships.size"), i => {
+    "{reply.text_at("ships.{i}.name")} {reply.text_at("ships.{i}.arrival_order_enters_at")[11..16]}"
+  })
+}

@@ -1,8 +1,9 @@
 // The stored data, and the rules that it follows.
+import error
 import server/saved_state { Tx }
 import server/store
 import ./minutes { Minute }
-import ./timetable { Channel, max_length }
+import ./timetable { Channel, max_length, Ship }
 
 // The role of the traffic center's accounts. Everyone else is an agent.
 pub const center_role = 1
@@ -16,8 +17,19 @@ pub RoundIndexes is store.Indexes<Text, Round> {
   fn add_keys(edit self, _id: Text, round: Round) { @start.add(round.channel.from) }
 }
 
+pub fn Round.is_open(self, now: Moment) -> Bool { now < @closes_at }
+
+pub type ShipName = Text where 1 <= it.size <= 200
+
+// A ship in one round.
+pub data Entry { name: ShipName, agent_id: Text, agent_name: Text, ship: Ship }
+
+// This keeps closing short, since other writers wait for it.
+pub const max_ships = 200
+
 pub type State {
   pub rounds: store.Table<Text, Round, store.InMemory, RoundIndexes> = store.Table(),
+  pub ships: store.Table<(Text, Text), Entry> = store.Table(),  // by round and ship
 }
 
 pub State is store.Tables
@@ -29,6 +41,25 @@ pub fn State.is_channel_taken(self, id: Str, channel: Channel) -> Bool {
   nearby.to_list().any(((other_id, other)) => other_id != id and other.channel.overlaps(channel))
 }
 
+pub fn State.require_open(self, round_id: Str, now: Moment) {
+  if not error.found(@rounds.get(round_id)).is_open(now) {
+    fail error.conflict("the round has closed", code: "closed")
+  }
+}
+
+// A round's ships and their ids, in arrival order. Ties stay in the order that they were entered.
+pub fn State.line(self, round_id: Str) -> List<(Text, Entry)> {
+  entries = @ships.all().under(round_id).to_list().map((((_, id), entry)) => (id, entry))
+  entries.sorted_by(((_, entry)) => entry.ship.rank())
+}
+
+fn State.has_time_for_all(self, round_id: Str) -> Bool {
+  ships = @line(round_id).map(((_, entry)) => entry.ship)
+  round = @rounds.get(round_id) else return ships.is_empty()
+  _ = timetable.arrival_order(round.channel, ships) catch _ { return false }
+  true
+}
+
 pub const database = saved_state.Database<State>.new()
 
 pub State is saved_state.Stored {
@@ -37,7 +68,7 @@ pub State is saved_state.Stored {
   // This runs after every change, whichever route or job made it. If a rule is broken, nothing is
   // saved.
   fn rules(before: State, after: State, edit tx: Tx) {
-    State { rounds } = after  // A new table won't compile until it's listed here.
+    State { rounds, ships } = after  // A new table won't compile until it's listed here.
     is_center = tx.role >= center_role
 
     center_runs_rounds = rounds.all_changes(before.rounds, (_, _, _) => is_center)
@@ -51,6 +82,27 @@ pub State is saved_state.Stored {
       "rounds never overlap",
       rounds_are_apart,
       message: "another round has the channel at that time",
+    )
+
+    // This is also what keeps emergency priority out of agents' hands.
+    center_enters_ships = ships.all_changes(before.ships, ((round_id, _), _, _) => {
+      is_center and before.rounds.get(round_id) is some(round) and round.is_open(tx.now)
+    })
+
+    tx.guard_rule("only the center edits ships, and only before closing", center_enters_ships)
+
+    all_can_pass =
+      ships.all_changes(before.ships, ((round_id, _), _, _) => after.has_time_for_all(round_id))
+    tx.guard_rule("every ship has a passage under arrival order", all_can_pass)
+
+    within_quota = ships.all_changes(
+      before.ships,
+      ((round_id, _), _, _) => ships.count_under(round_id) <= max_ships,
+    )
+    tx.guard_rule(
+      "a round's ships are limited",
+      within_quota,
+      message: "the round has too many ships",
     )
   }
 }

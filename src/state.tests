@@ -1,5 +1,6 @@
 // These tests break each rule in `State.rules` on purpose. The routes never do, so nothing else
 // would notice if a rule were weakened or removed.
+import ./fleets
 
 const closing = Moment.from_seconds(6_000)
 
@@ -7,9 +8,15 @@ fn round_from(from: Int) -> Round {
   Round { closes_at: closing, channel: Channel { from, until: from + 100, gap: 10 } }
 }
 
+fn put_ship(edit state: State, id: Str, take ship: Ship) {
+  state.ships.put(("r", id), Entry { name: "Aurora", agent_id: "ann", agent_name: "ann", ship })
+}
+
+// The round "r" has Ann's ship "a".
 fn with_open_round() -> State {
   var state = State {}
   state.rounds.put("r", round_from(100))
+  put_ship(edit state, "a", fleets.ship(0, crossing: 30))
   state
 }
 
@@ -37,4 +44,34 @@ test "the longest round keeps the channel to its last minute" {
   long.rounds.put("r", Round { closes_at: closing, channel })
   expect long.is_channel_taken("s", round_from(channel.until - 1).channel)
   expect not long.is_channel_taken("s", round_from(channel.until).channel)
+}
+
+test "only the center edits ships, and only before closing" {
+  (open, rule) = (with_open_round(), "only the center edits ships, and only before closing")
+  urgent = fleets.emergency(0)
+  expect refusal(open, "center", closing - 1s, state => put_ship(edit state, "a", urgent)) == ""
+  expect refusal(open, "ann", closing - 1s, state => put_ship(edit state, "a", urgent)) == rule
+  expect refusal(open, "center", closing, state => put_ship(edit state, "a", urgent)) == rule
+}
+
+test "every ship has a passage under arrival order" {
+  (open, now) = (with_open_round(), closing - 1s)
+  expect refusal(open, "center", now, state => put_ship(edit state, "b", fleets.ship(0, 50))) == ""
+  expect refusal(open, "center", now, state => put_ship(edit state, "b", fleets.ship(0, 51)))
+    == "every ship has a passage under arrival order"
+}
+
+test "a round's ships are limited" {
+  var full = State {}
+  full.rounds.put("r", Round {
+    closes_at: closing,
+    channel: Channel { from: 100, until: 1_000, gap: 0 },
+  })
+
+  (small, now) = (fleets.ship(0, crossing: 1), closing - 1s)
+  for i in 1..max_ships { put_ship(edit full, "{i}", small) }
+  expect refusal(full, "center", now, state => put_ship(edit state, "last", small)) == ""
+  put_ship(edit full, "last", small)
+  expect refusal(full, "center", now, state => put_ship(edit state, "more", small))
+    == "the round has too many ships"
 }
