@@ -130,18 +130,69 @@ test "an entry that would strand a ship is refused, and names it" {
   })
 }
 
-// A customer is one agent, who has a ship in a round on a day of their own.
+test "the center amends a ship, and what it leaves out stays" {
+  with_server(() => {
+    port = open_port()
+    first = port.enter("First", "ann", "10:00")
+    deep = port.enter("Deep", "bo", "10:30", on_tides([("12:00", "14:00")]))
+    expect port.bo.patch(deep, `{"is_emergency":true}`).status() == 403
+    expect port.center.patch(deep, `{"agent":"ann"}`).status() == 400
+    expect port.center.patch(first, `{"passage_minutes":61}`).text_at("ship") == "Deep"
+
+    expect port.center.patch(deep, `{"is_emergency":true}`).status() == 200
+    expect port.queue_seen_by(port.center) == ["Deep 12:00", "First 13:00"]
+    expect port.bo.get(deep).text_at("tide_windows.0.until") == at("14:00")
+    expect port.ann.get(deep).status() == 404
+  })
+}
+
+test "the center withdraws a ship, unless that strands another" {
+  with_server(() => {
+    port = open_port()
+    first = port.enter("First", "ann", "10:00")
+    _ = port.enter("Second", "ann", "10:10", on_tides([("12:30", "13:20"), ("18:00", "19:00")]))
+    deep = port.enter("Deep", "bo", "10:20", on_tides([("13:00", "14:00")]))
+    expect port.ann.delete(first).status() == 403
+    expect port.center.delete(first).text_at("ship") == "Deep"
+
+    expect port.center.delete(deep).status() == 204 and port.center.delete(first).status() == 204
+    expect port.center.delete(first).status() == 404
+    expect port.queue_seen_by(port.center) == ["Second 12:30"]
+  })
+}
+
+test "a canceled round frees the channel" {
+  with_server(() => {
+    port = open_port()
+    ship = port.enter("Aurora", "ann", "10:00")
+    expect port.ann.delete(port.round).status() == 403
+    expect port.center.delete(port.round).status() == 204
+    expect port.ann.get(ship).status() == 404
+    expect open_round(port.center).status() == 201
+  })
+}
+
+// A customer is one agent, who has a ship in a round.
 fn set_up_customer(name: Str) -> Customer {
   (agent, spare, center) = (sign_up(name), log_in(name), log_in("center"))
   day = "2027-03-1{center.get("/rounds").int_at("rounds.size")}"
-  opened =
-    center.post("/rounds", new_round("{day}T00:00:00Z", "{day}T01:00:00Z", "{day}T23:00:00Z"))
-  ships = "/rounds/{opened.text_at("id")}/ships"
-  _ = center.post(ships, new_ship("{name} star", name, "10:00"))
+  terms = new_round("{day}T00:00:00Z", "{day}T01:00:00Z", "{day}T23:00:00Z")
+  ships = "/rounds/{center.post("/rounds", terms).text_at("id")}/ships"
+  tide = json.object().put("from", "{day}T02:00:00Z").put("until", "{day}T05:00:00Z").finish()
+  _ = center.post(ships, new_ship("{name} star", name, "10:00", `,"tide_windows":[` + tide + "]"))
+
+  // This leaves a free day, on which the tests can open a round of their own.
+  _ = center.delete("/rounds/{open_round(center).text_at("id")}")
   Customer {
     people: [agent],
     staff: [center],
-    staff_only: ["POST /rounds", "POST /rounds/:round_id/ships"],
+    staff_only: [
+      "POST /rounds",
+      "DELETE /rounds/:round_id",
+      "POST /rounds/:round_id/ships",
+      "PATCH /rounds/:round_id/ships/:ship_id",
+      "DELETE /rounds/:round_id/ships/:ship_id",
+    ],
     leavers: [(spare, spare.new_request("POST", "/logout", ""))],
   }
 }

@@ -11,6 +11,7 @@ pub fn add_routes(edit router: http.Router<Text>) {
   router.write("POST /rounds", open)
   router.read("GET /rounds", list)
   router.read("GET /rounds/:round_id", show)
+  router.write("DELETE /rounds/:round_id", cancel)
 }
 
 data NewRound is Json {
@@ -52,6 +53,15 @@ fn open(center: Staff<Text>, request: Request, new: NewRound) -> Response {
     (id, round) = (tx.new_id(), new.to_round(tx.now))
     state.rounds.insert(id, round)
     Created(response_for(id, round)).respond()
+  })
+}
+
+fn cancel(center: Staff<Text>, request: Request, round_id: Str) -> Response {
+  database.write(request, center, (state, tx) => {
+    _ = state.open_round(round_id, tx.now)
+    state.rounds.remove(round_id)
+    _ = state.ships.remove_range(:under(round_id))
+    http.empty(204)
   })
 }
 

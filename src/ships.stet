@@ -13,6 +13,9 @@ import ./timetable { Crossing, Ship, Window }
 pub fn add_routes(edit router: http.Router<Text>) {
   router.write("POST /rounds/:round_id/ships", enter)
   router.read("GET /rounds/:round_id/ships", list)
+  router.read("GET /rounds/:round_id/ships/:ship_id", show)
+  router.write("PATCH /rounds/:round_id/ships/:ship_id", amend)
+  router.write("DELETE /rounds/:round_id/ships/:ship_id", withdraw)
 }
 
 data TideWindow is Json { from: WholeMinute, until: WholeMinute }
@@ -90,18 +93,20 @@ fn response_for(id: Str, entry: Entry, arrival_order_start: Minute) -> ShipRespo
   }
 }
 
-// Fails with 409, and names the ship, if one has no passage. That undoes an edit that stranded it.
-fn responses(state: State, round_id: Str, is_wanted: fn(Str, Entry) -> Bool) -> List<ShipResponse> {
-  round = error.found(state.rounds.get(round_id))
-  line = state.line(round_id)
-  starts = timetable.arrival_order(round.channel, line.map(((_, entry)) => entry.ship)) catch e {
+// If a ship has no passage, this names it in a 409, which undoes the edit that stranded it.
+fn arrival_order(round: Round, line: [(Text, Entry)]) -> List<Minute> {
+  timetable.arrival_order(round.channel, line.map(((_, entry)) => entry.ship)) catch e {
     fail error.with_sentence(
       error.conflict(code: "no_passage"),
       "that would leave a ship with no passage inside its tide windows and the round",
       [("ship", line[e.index].1.name)],
     )
   }
+}
 
+fn responses(state: State, round_id: Str, is_wanted: fn(Str, Entry) -> Bool) -> List<ShipResponse> {
+  line = state.line(round_id)
+  starts = arrival_order(error.found(state.rounds.get(round_id)), line)
   var wanted = List<ShipResponse>()
   for i, (id, entry) in line {
     if is_wanted(id, entry) { wanted.push(response_for(id, entry, starts[i])) }
@@ -123,7 +128,7 @@ fn save(edit state: State, round_id: Str, ship_id: Str, take entry: Entry) -> Sh
 
 fn enter(center: Staff<Text>, request: Request, round_id: Str, new: NewShip) -> Response {
   database.write(request, center, (state, tx) => {
-    state.require_open(round_id, tx.now)
+    _ = state.open_round(round_id, tx.now)
     agent = error.check_field("agent", tx.members.by_name(new.agent), "has no account")
     error.check(agent.role < center_role, "the center can't be a ship's agent")
     details = new.details.value
@@ -138,10 +143,47 @@ fn enter(center: Staff<Text>, request: Request, round_id: Str, new: NewShip) -> 
   })
 }
 
+fn amend(
+  center: Staff<Text>,
+  request: Request,
+  round_id: Str,
+  ship_id: Str,
+  patch: http.Patch<Details>,
+) -> Response {
+  database.write(request, center, (state, tx) => {
+    _ = state.open_round(round_id, tx.now)
+    entry = error.found(state.ships.get((round_id, ship_id)))
+    details = patch.applied_to(details_of(entry))
+    amended = Entry { ..entry, name: details.name, ship: details.ship() }
+    http.json_of(200, save(edit state, round_id, ship_id, amended))
+  })
+}
+
+fn withdraw(center: Staff<Text>, request: Request, round_id: Str, ship_id: Str) -> Response {
+  database.write(request, center, (state, tx) => {
+    round = state.open_round(round_id, tx.now)
+    _ = error.found(state.ships.get((round_id, ship_id)))
+    state.ships.remove((round_id, ship_id))
+
+    // A ship that moves up may take the tide that a later one needs.
+    _ = arrival_order(round, state.line(round_id))
+    http.empty(204)
+  })
+}
+
 data ShipsResponse is Json { ships: List<ShipResponse> }
 
 fn list(caller: SignedIn<Text>, request: Request, round_id: Str) -> ShipsResponse {
   database.read(request, state => {
     ShipsResponse { ships: responses(state, round_id, (_, entry) => access.may_see(caller, entry)) }
+  })
+}
+
+// Another agent's ship gets 404, as if it didn't exist.
+fn show(caller: SignedIn<Text>, request: Request, round_id: Str, ship_id: Str) -> ShipResponse {
+  database.read(request, state => {
+    found =
+      responses(state, round_id, (id, entry) => id == ship_id and access.may_see(caller, entry))
+    error.found(found.first())
   })
 }

@@ -41,10 +41,10 @@ pub fn State.is_channel_taken(self, id: Str, channel: Channel) -> Bool {
   nearby.to_list().any(((other_id, other)) => other_id != id and other.channel.overlaps(channel))
 }
 
-pub fn State.require_open(self, round_id: Str, now: Moment) {
-  if not error.found(@rounds.get(round_id)).is_open(now) {
-    fail error.conflict("the round has closed", code: "closed")
-  }
+pub fn State.open_round(self, round_id: Str, now: Moment) -> Round {
+  round = error.found(@rounds.get(round_id))
+  if not round.is_open(now) { fail error.conflict("the round has closed", code: "closed") }
+  round
 }
 
 // A round's ships and their ids, in arrival order. Ties stay in the order that they were entered.
