@@ -8,16 +8,23 @@ import server/auth
 import server/config
 import server/http
 import server/members
+import server/private_rows
 import server/saved_state
+import ./access
 import ./accounts
+import ./costs
 import ./rounds
 import ./ships
 import ./state { center_role, database }
+
+// A stored cost is only unsealed for the agent who stated it.
+claim never uses private_rows.read_as except [access.read_cost]
 
 fn add_routes(edit router: http.Router<Text>) {
   accounts.add_routes(edit router)
   rounds.add_routes(edit router)
   ships.add_routes(edit router)
+  costs.add_routes(edit router)
   router.health("/healthz", () => true)
 }
 

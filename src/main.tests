@@ -2,9 +2,10 @@
 import server/access_test { Customer }
 import server/request_search
 import server/scenarios { anonymous, wait }
+import server/two_worlds
 import ./scenes {
   as_emergency, at, center_settings, log_in, new_round, new_ship, on_tides, open_port, open_round,
-  sign_up,
+  sign_up, state_cost,
 }
 
 with scenarios
@@ -172,6 +173,51 @@ test "a canceled round frees the channel" {
   })
 }
 
+test "an agent states, changes and retracts a cost until closing" {
+  with_server(() => {
+    port = open_port()
+    ship = port.enter("Aurora", "ann", "10:00")
+    for cents in [-1, 1_000_000_001] { expect state_cost(port.ann, ship, cents).status() == 400 }
+    expect state_cost(port.ann, ship, 500).status() == 204
+    expect port.ann.delete("{ship}/cost").status() == 204
+    expect port.ann.get("{ship}/cost").json_at("cents_per_hour") == "null"
+    for cents in [600, 700] { expect state_cost(port.ann, ship, cents).status() == 204 }
+
+    wait(2h)
+    expect state_cost(port.ann, ship, 800).text_at("error") == "closed"
+    expect port.ann.delete("{ship}/cost").text_at("error") == "closed"
+    expect port.ann.get("{ship}/cost").int_at("cents_per_hour") == 700
+  })
+}
+
+test "neither the center nor another agent can read or change a cost" {
+  with_server(() => {
+    port = open_port()
+    ship = port.enter("Aurora", "ann", "10:00")
+    _ = state_cost(port.ann, ship, 500)
+    for other in [port.center, port.bo] {
+      expect other.get("{ship}/cost").status() == 404
+      expect other.delete("{ship}/cost").status() == 404
+      expect state_cost(other, ship, 1).status() == 404
+    }
+  })
+}
+
+// This runs in two worlds, and Ann states a cost in only one. Then the others try every route, and
+// the test fails if they're sent anything different.
+test "nobody else can tell whether Ann has stated a cost" {
+  two_worlds.run(with_server, worlds => {
+    port = open_port()
+    ship = port.enter("Aurora", "ann", "10:00")
+    _ = port.enter("Borealis", "bo", "10:30")
+    _ = worlds.secretly(
+      owner: port.ann,
+      outsiders: [port.center, port.bo, anonymous()],
+      () => state_cost(port.ann, ship, 500),
+    )
+  })
+}
+
 // A customer is one agent, who has a ship in a round.
 fn set_up_customer(name: Str) -> Customer {
   (agent, spare, center) = (sign_up(name), log_in(name), log_in("center"))
@@ -179,7 +225,9 @@ fn set_up_customer(name: Str) -> Customer {
   terms = new_round("{day}T00:00:00Z", "{day}T01:00:00Z", "{day}T23:00:00Z")
   ships = "/rounds/{center.post("/rounds", terms).text_at("id")}/ships"
   tide = json.object().put("from", "{day}T02:00:00Z").put("until", "{day}T05:00:00Z").finish()
-  _ = center.post(ships, new_ship("{name} star", name, "10:00", `,"tide_windows":[` + tide + "]"))
+  ship =
+    center.post(ships, new_ship("{name} star", name, "10:00", `,"tide_windows":[` + tide + "]"))
+  _ = state_cost(agent, "{ships}/{ship.text_at("id")}", 12_000)
 
   // This leaves a free day, on which the tests can open a round of their own.
   _ = center.delete("/rounds/{open_round(center).text_at("id")}")

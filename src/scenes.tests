@@ -81,3 +81,7 @@ pub fn Port.queue_seen_by(self, client: TestClient) -> List<Text> {
     "{reply.text_at("ships.{i}.name")} {reply.text_at("ships.{i}.arrival_order_enters_at")[11..16]}"
   })
 }
+
+pub fn state_cost(agent: TestClient, ship: Str, cents_per_hour: Int) -> Reply {
+  agent.put("{ship}/cost", json.object().put("cents_per_hour", cents_per_hour).finish())
+}

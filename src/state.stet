@@ -1,8 +1,10 @@
 // The stored data, and the rules that it follows.
 import error
+import server/private_rows { Private }
 import server/saved_state { Tx }
 import server/store
 import ./minutes { Minute }
+import ./money { HourlyCost }
 import ./timetable { Channel, max_length, Ship }
 
 // The role of the traffic center's accounts. Everyone else is an agent.
@@ -29,7 +31,8 @@ pub const max_ships = 200
 
 pub type State {
   pub rounds: store.Table<Text, Round, store.InMemory, RoundIndexes> = store.Table(),
-  pub ships: store.Table<(Text, Text), Entry> = store.Table(),  // by round and ship
+  pub ships: store.Table<(Text, Text), Entry> = store.Table(),                // by round and ship
+  pub costs: store.Table<(Text, Text), Private<HourlyCost>> = store.Table(),  // by the ship's key
 }
 
 pub State is store.Tables
@@ -68,7 +71,7 @@ pub State is saved_state.Stored {
   // This runs after every change, whichever route or job made it. If a rule is broken, nothing is
   // saved.
   fn rules(before: State, after: State, edit tx: Tx) {
-    State { rounds, ships } = after  // A new table won't compile until it's listed here.
+    State { rounds, ships, costs } = after  // A new table won't compile until it's listed here.
     is_center = tx.role >= center_role
 
     center_runs_rounds = rounds.all_changes(before.rounds, (_, _, _) => is_center)
@@ -104,5 +107,19 @@ pub State is saved_state.Stored {
       within_quota,
       message: "the round has too many ships",
     )
+
+    agent_states_cost = costs.all_changes(before.costs, (key, _, new) => {
+      entry = ships.get(key) else return new is none
+      entry.agent_id == tx.user_id
+        and (new is not some(cost) or cost.owner == tx.user_id)
+        and rounds.get(key.0) is some(round)
+        and round.is_open(tx.now)
+    })
+
+    tx.guard_rule("only a ship's agent states its cost, and only before closing", agent_states_cost)
+
+    cost_goes_with_ship =
+      ships.all_changes(before.ships, (key, _, new) => new is not none or not costs.has(key))
+    tx.guard_rule("a cost is deleted with its ship", cost_goes_with_ship)
   }
 }

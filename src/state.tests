@@ -75,3 +75,24 @@ test "a round's ships are limited" {
   expect refusal(full, "center", now, state => put_ship(edit state, "more", small))
     == "the round has too many ships"
 }
+
+fn put_cost(edit state: State, owner: Str) { state.costs.put(("r", "a"), Private(owner, 500)) }
+
+test "only a ship's agent states its cost, and only before closing" {
+  var open = with_open_round()
+  (now, rule) = (closing - 1s, "only a ship's agent states its cost, and only before closing")
+  expect refusal(open, "ann", now, state => put_cost(edit state, "ann")) == ""
+  expect refusal(open, "ann", closing, state => put_cost(edit state, "ann")) == rule
+  expect refusal(open, "ann", now, state => put_cost(edit state, "bo")) == rule
+  expect refusal(open, "bo", now, state => put_cost(edit state, "bo")) == rule
+
+  put_cost(edit open, "ann")
+  expect refusal(open, "center", now, state => state.costs.remove(("r", "a"))) == rule
+}
+
+test "a cost is deleted with its ship" {
+  var open = with_open_round()
+  put_cost(edit open, "ann")
+  expect refusal(open, "center", closing - 1s, state => state.ships.remove(("r", "a")))
+    == "a cost is deleted with its ship"
+}

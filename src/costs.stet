@@ -1,0 +1,53 @@
+// The routes by which an agent states a ship's sealed cost. Nobody else can use them, not even the
+// center, and no other reply has a cost in it.
+import error
+import json { Json }
+import server/http { Request, Response, SignedIn }
+import server/private_rows { Private }
+import server/verbs { Verbs }
+import ./access
+import ./money { HourlyCost }
+import ./state { database }
+
+pub fn add_routes(edit router: http.Router<Text>) {
+  router.write("PUT /rounds/:round_id/ships/:ship_id/cost", set)
+  router.write("DELETE /rounds/:round_id/ships/:ship_id/cost", retract)
+  router.read("GET /rounds/:round_id/ships/:ship_id/cost", show)
+}
+
+data NewCost is Json { cents_per_hour: HourlyCost }
+
+data CostResponse { cents_per_hour: Int? }
+CostResponse is Json { writes_null = true }
+
+fn set(
+  caller: SignedIn<Text>,
+  request: Request,
+  round_id: Str,
+  ship_id: Str,
+  new: NewCost,
+) -> Response {
+  database.write(request, caller, (state, tx) => {
+    access.require_agent(state, tx.user_id, round_id, ship_id)
+    _ = state.open_round(round_id, tx.now)
+    state.costs.put((round_id, ship_id), Private(tx.user_id, new.cents_per_hour))
+    http.empty(204)
+  })
+}
+
+fn retract(caller: SignedIn<Text>, request: Request, round_id: Str, ship_id: Str) -> Response {
+  database.write(request, caller, (state, tx) => {
+    access.require_agent(state, tx.user_id, round_id, ship_id)
+    _ = state.open_round(round_id, tx.now)
+    state.costs.remove((round_id, ship_id))
+    http.empty(204)
+  })
+}
+
+fn show(caller: SignedIn<Text>, request: Request, round_id: Str, ship_id: Str) -> CostResponse {
+  database.read(request, state => {
+    access.require_agent(state, caller.id, round_id, ship_id)
+    stored = state.costs.get((round_id, ship_id)) else return CostResponse { cents_per_hour: none }
+    CostResponse { cents_per_hour: error.found(access.read_cost(caller, stored)) }
+  })
+}
