@@ -1,0 +1,117 @@
+// A timetable and its payments. Only `exchange` can change them, so the claims on Deal hold
+// whatever exchanges are proposed.
+import ./minutes { Minute }
+import ./money { HourlyCost, Move }
+import ./timetable { arrival_order, Channel, is_safe, keeps_gap, may_enter, Ship }
+
+// Each list has an item for each ship in the line. A cost is none if its agent stated none.
+pub type Deal {
+  pub readonly channel: Channel,
+  pub readonly line: List<Ship>,
+  pub readonly costs: List<HourlyCost?>,
+  pub readonly baseline: List<Minute>,  // the starts under arrival order
+  pub readonly starts: List<Minute>,
+  pub readonly payments: List<Int>,
+}
+  claim @costs.size == @line.size and @baseline.size == @line.size and @payments.size == @line.size
+  claim is_safe(@channel, @line, @starts)
+  claim @payments.sum() == 0
+
+  // By its own stated cost, no ship is worse off than under arrival order.
+  claim every i in 0..@line.size {
+    if @costs[i] is some(cost) { cost * (@starts[i] - @baseline[i]) <= 60 * @payments[i] }
+  }
+
+  // No money moves an emergency, or a ship whose cost isn't known, and neither pays or is paid.
+  claim every i in 0..@line.size {
+    if @line[i].is_emergency or @costs[i] is none {
+      @starts[i] == @baseline[i] and @payments[i] == 0
+    }
+  }
+
+// Arrival order, in which nobody pays.
+pub fn Deal.new(channel: Channel, line: [Ship], costs: [HourlyCost?]) -> Deal {
+  require costs.size == line.size
+  claim if succeeds {
+    result.channel == channel
+      and result.line == line
+      and result.costs == costs
+      and result.baseline == arrival_order(channel, line)
+  }
+
+  baseline = arrival_order(channel, line)
+  Deal { channel, line, costs, baseline, starts: baseline, payments: List.filled(line.size, 0) }
+}
+
+// The cost by which a ship trades its time, or none if it keeps its time.
+pub fn Deal.trading_cost(self, index: Size) -> HourlyCost? {
+  require index < @line.size
+
+  if @line[index].is_emergency { none } else { @costs[index] }
+}
+
+// Moves the ships to `starts` and divides the saving. Returns false, and changes nothing, if that
+// isn't safe, moves a ship that keeps its time, or saves nothing.
+pub fn Deal.exchange(edit self, starts: [Minute]) -> Bool {
+  require starts.size == @line.size
+  claim if result { @starts == starts } else { self == old self }
+
+  if not @may_move_to(starts) { return false }
+  moves =
+    List.filled_by(starts.size, i => Move { cost: @costs[i] else 0, delay: starts[i] - @starts[i] })
+  payments = money.divide_saving(moves) else return false
+  @payments = added(@payments, payments)
+  @starts = starts
+  true
+}
+
+// Ships that stay put are already safe from each other, so this only looks at those that move.
+fn Deal.may_move_to(self, starts: [Minute]) -> Bool {
+  require starts.size == @line.size
+  claim result
+    == (is_safe(@channel, @line, starts)
+      and every i in 0..starts.size { starts[i] == @starts[i] or @trading_cost(i) is not none })
+
+  for i, start in starts {
+    invariant every k in 0..i {
+      every j in 0..starts.size {
+        starts[k] == @starts[k]
+          or j == k
+          or keeps_gap(@channel, @line[k], starts[k], @line[j], starts[j])
+      }
+    }
+
+    if start == @starts[i] { continue }
+    if @trading_cost(i) is none or @channel.first_entry(@line[i], start) != some(start) {
+      return false
+    }
+
+    cleared = start + @channel.time_held(@line[i])
+    for j, other in starts {
+      invariant every k in 0..j {
+        k == i or keeps_gap(@channel, @line[i], start, @line[k], starts[k])
+      }
+
+      if j != i and other < cleared and start < other + @channel.time_held(@line[j]) {
+        return false
+      }
+    }
+  }
+
+  true
+}
+
+fn added(a: [Int], b: [Int]) -> List<Int> {
+  require a.size == b.size
+  claim result.size == a.size and result.sum() == a.sum() + b.sum()
+  claim every i in 0..a.size { result[i] == a[i] + b[i] }
+
+  var sums = List<Int>()
+  for i in 0..a.size {
+    invariant sums.size == i and sums.sum() == a[..i].sum() + b[..i].sum()
+
+    sums.push(a[i] + b[i])
+  }
+
+  sums
+}
