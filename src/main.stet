@@ -12,19 +12,21 @@ import server/private_rows
 import server/saved_state
 import ./access
 import ./accounts
+import ./closing
 import ./costs
 import ./rounds
 import ./ships
 import ./state { center_role, database }
 
-// A stored cost is only unsealed for the agent who stated it.
-claim never uses private_rows.read_as except [access.read_cost]
+// A stored cost is only unsealed for the agent who stated it, and to close its round.
+claim never uses private_rows.read_as except [access.read_cost, closing.unseal]
 
 fn add_routes(edit router: http.Router<Text>) {
   accounts.add_routes(edit router)
   rounds.add_routes(edit router)
   ships.add_routes(edit router)
   costs.add_routes(edit router)
+  closing.add_job(edit router)
   router.health("/healthz", () => true)
 }
 

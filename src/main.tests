@@ -1,11 +1,11 @@
 // These tests run the real server on a simulated network, disk and clock.
 import server/access_test { Customer }
 import server/request_search
-import server/scenarios { anonymous, wait }
+import server/scenarios { anonymous, kill, start, wait }
 import server/two_worlds
 import ./scenes {
-  as_emergency, at, center_settings, log_in, new_round, new_ship, on_tides, open_port, open_round,
-  sign_up, state_cost,
+  Port, as_emergency, at, center_settings, log_in, new_round, new_ship, on_tides, open_port,
+  open_round, sign_up, state_cost,
 }
 
 with scenarios
@@ -203,8 +203,93 @@ test "neither the center nor another agent can read or change a cost" {
   })
 }
 
+// Ann's ship is an hour ahead of Bo's, and an hour costs her $100 and him $900. Returns their
+// paths.
+fn enter_pair(port: Port) -> (Text, Text) {
+  (aurora, borealis) = (port.enter("Aurora", "ann", "10:00"), port.enter("Borealis", "bo", "10:30"))
+  expect state_cost(port.ann, aurora, 100_00).status() == 204
+  expect state_cost(port.bo, borealis, 900_00).status() == 204
+  (aurora, borealis)
+}
+
+const pair_outcome: List<Text> = ["Borealis 12:00 -50000", "Aurora 13:00 50000"]
+
+test "at closing each agent gets a passage, and a charge or compensation" {
+  with_server(() => {
+    port = open_port()
+    (aurora, borealis) = enter_pair(port)
+    wait(119m)
+    expect port.ann.get(aurora).json_at("passage") == "null"
+
+    wait(2m)
+    expect port.ann.get(port.round).json_at("is_closed") == "true"
+    expect port.outcome_seen_by(port.center) == pair_outcome
+    expect port.outcome_seen_by(port.ann) == ["Aurora 13:00 50000"]
+    shown = port.bo.get(borealis)
+    expect shown.text_at("arrival_order_enters_at") == at("13:00")
+    expect shown.text_at("passage.leaves_at") == at("12:50")
+    expect shown.int_at("passage.charge_cents") == 500_00
+    expect port.center.get("{aurora}/cost").status() == 404
+  })
+}
+
+test "the highest cost doesn't move an emergency, a tide or a ship that stated nothing" {
+  with_server(() => {
+    port = open_port()
+    _ = state_cost(port.ann, port.enter("Rescue", "ann", "11:00", as_emergency), 0)
+    _ = state_cost(port.ann, port.enter("Deep", "ann", "09:00", on_tides([("12:00", "14:00")])), 0)
+    _ = port.enter("Silent", "ann", "09:10")
+    _ = state_cost(port.ann, port.enter("Idle", "ann", "09:20"), 0)
+    _ = state_cost(port.bo, port.enter("Rich", "bo", "09:30"), 1_000_000_000)
+    expect port.center.post("{port.round}/close", "").status() == 200
+    expect port.outcome_seen_by(port.center) == [
+      "Rescue 12:00 0",
+      "Deep 13:00 0",
+      "Silent 14:00 0",
+      "Rich 15:00 -500000000",
+      "Idle 16:00 500000000",
+    ]
+  })
+}
+
+test "only the center closes a round early, and then nothing changes it" {
+  with_server(() => {
+    port = open_port()
+    (aurora, _) = enter_pair(port)
+    expect port.bo.post("{port.round}/close", "").status() == 403
+    expect port.center.post("{port.round}/close", "").json_at("is_closed") == "true"
+    for refused in [
+      port.center.post("{port.round}/close", ""),
+      port.center.delete(port.round),
+      port.center.delete(aurora),
+      port.center.patch(aurora, `{"is_emergency":true}`),
+      port.try_enter("Late", "bo", "10:40"),
+      state_cost(port.ann, aurora, 1_000_00),
+    ] {
+      expect refused.status() == 409 and refused.text_at("error") == "closed"
+    }
+
+    wait(3h)
+    expect port.outcome_seen_by(port.center) == pair_outcome
+  })
+}
+
+test "rounds whose deadline passed while the server was down close when it's back" {
+  with_server(() => {
+    port = open_port()
+    _ = enter_pair(port)
+    empty = port.center.post("/rounds", new_round(at("10:00"), at("23:00"), at("23:30")))
+    kill()
+    wait(150m)
+    start([])
+    wait(1s)
+    expect port.outcome_seen_by(port.center) == pair_outcome
+    expect port.ann.get("/rounds/{empty.text_at("id")}").json_at("is_closed") == "true"
+  })
+}
+
 // This runs in two worlds, and Ann states a cost in only one. Then the others try every route, and
-// the test fails if they're sent anything different.
+// the test fails if they're sent anything different. Bo states no cost, so no payment can tell.
 test "nobody else can tell whether Ann has stated a cost" {
   two_worlds.run(with_server, worlds => {
     port = open_port()
@@ -237,6 +322,7 @@ fn set_up_customer(name: Str) -> Customer {
     staff_only: [
       "POST /rounds",
       "DELETE /rounds/:round_id",
+      "POST /rounds/:round_id/close",
       "POST /rounds/:round_id/ships",
       "PATCH /rounds/:round_id/ships/:ship_id",
       "DELETE /rounds/:round_id/ships/:ship_id",

@@ -3,6 +3,7 @@ import error
 import json { Json }
 import server/http { Created, Reply, Request, Response, SignedIn, Staff }
 import server/verbs { Verbs }
+import ./closing
 import ./minutes { WholeMinute }
 import ./state { database, Round }
 import ./timetable { Channel, Length, max_length }
@@ -12,6 +13,7 @@ pub fn add_routes(edit router: http.Router<Text>) {
   router.read("GET /rounds", list)
   router.read("GET /rounds/:round_id", show)
   router.write("DELETE /rounds/:round_id", cancel)
+  router.write("POST /rounds/:round_id/close", close_early)
 }
 
 data NewRound is Json {
@@ -27,6 +29,7 @@ data RoundResponse is Json {
   starts_at: Moment,
   ends_at: Moment,
   gap_minutes: Int,
+  is_closed: Bool,
 }
 
 fn response_for(id: Str, round: Round) -> RoundResponse {
@@ -36,6 +39,7 @@ fn response_for(id: Str, round: Round) -> RoundResponse {
     starts_at: minutes.to_moment(round.channel.from),
     ends_at: minutes.to_moment(round.channel.until),
     gap_minutes: round.channel.gap,
+    is_closed: round.is_closed(),
   }
 }
 
@@ -63,6 +67,14 @@ fn cancel(center: Staff<Text>, request: Request, round_id: Str) -> Response {
     _ = state.ships.remove_range(:under(round_id))
     _ = state.costs.remove_range(:under(round_id))
     http.empty(204)
+  })
+}
+
+fn close_early(center: Staff<Text>, request: Request, round_id: Str) -> Response {
+  database.write(request, center, (state, tx) => {
+    _ = state.open_round(round_id, tx.now)
+    closing.close(edit state, edit tx, round_id)
+    http.json_of(200, response_for(round_id, error.found(state.rounds.get(round_id))))
   })
 }
 

@@ -85,3 +85,13 @@ pub fn Port.queue_seen_by(self, client: TestClient) -> List<Text> {
 pub fn state_cost(agent: TestClient, ship: Str, cents_per_hour: Int) -> Reply {
   agent.put("{ship}/cost", json.object().put("cents_per_hour", cents_per_hour).finish())
 }
+
+// Each ship's name, time of entry, and compensation less its charge, as in "Aurora 12:00 -500".
+pub fn Port.outcome_seen_by(self, client: TestClient) -> List<Text> {
+  reply = client.get("{@round}/ships")
+  List.filled_by(reply.int_at("ships.size"), i => {
+    passage = "ships.{i}.passage"
+    cents = reply.int_at("{passage}.compensation_cents") - reply.int_at("{passage}.charge_cents")
+    "{reply.text_at("ships.{i}.name")} {reply.text_at("{passage}.enters_at")[11..16]} {cents}"
+  })
+}

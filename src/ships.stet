@@ -7,7 +7,7 @@ import server/http { Created, Reply, Request, Response, SignedIn, Staff }
 import server/verbs { Verbs }
 import ./access
 import ./minutes { Minute, WholeMinute }
-import ./state { center_role, database, Entry, Round, ShipName, State }
+import ./state { center_role, database, Entry, Passage, Round, ShipName, State }
 import ./timetable { Crossing, Ship, Window }
 
 pub fn add_routes(edit router: http.Router<Text>) {
@@ -75,21 +75,44 @@ fn details_of(entry: Entry) -> Details {
   }
 }
 
+// At most one of the two amounts is above 0.
+data PassageResponse {
+  enters_at: Moment,
+  leaves_at: Moment,
+  charge_cents: Int,
+  compensation_cents: Int,
+}
+
+fn passage_response(ship: Ship, passage: Passage) -> PassageResponse {
+  claim result.enters_at.seconds() == 60 * passage.start
+  claim result.compensation_cents - result.charge_cents == passage.payment
+  claim min(result.compensation_cents, result.charge_cents) == 0
+
+  PassageResponse {
+    enters_at: minutes.to_moment(passage.start),
+    leaves_at: minutes.to_moment(passage.start + ship.crossing),
+    charge_cents: max(-passage.payment, 0),
+    compensation_cents: max(passage.payment, 0),
+  }
+}
+
 data ShipResponse {
   id: Text,
   agent: Text,
   details: format.Flat<Details>,
   arrival_order_enters_at: Moment,
+  passage: PassageResponse?,
 }
 
 ShipResponse is Json { writes_null = true }
 
-fn response_for(id: Str, entry: Entry, arrival_order_start: Minute) -> ShipResponse {
+fn response_for(id: Str, entry: Entry, baseline: Minute, passage: Passage?) -> ShipResponse {
   ShipResponse {
     id,
     agent: entry.agent_name,
     details: format.Flat(details_of(entry)),
-    arrival_order_enters_at: minutes.to_moment(arrival_order_start),
+    arrival_order_enters_at: minutes.to_moment(baseline),
+    passage: passage.map(each => passage_response(entry.ship, each)),
   }
 }
 
@@ -104,12 +127,24 @@ fn arrival_order(round: Round, line: [(Text, Entry)]) -> List<Minute> {
   }
 }
 
+// An open round's ships are in arrival order, and a closed round's in order of passage.
 fn responses(state: State, round_id: Str, is_wanted: fn(Str, Entry) -> Bool) -> List<ShipResponse> {
-  line = state.line(round_id)
-  starts = arrival_order(error.found(state.rounds.get(round_id)), line)
+  round = error.found(state.rounds.get(round_id))
   var wanted = List<ShipResponse>()
-  for i, (id, entry) in line {
-    if is_wanted(id, entry) { wanted.push(response_for(id, entry, starts[i])) }
+  if round.passages is some(passages) {
+    for passage in passages.sorted_by(each => each.start) {
+      id = passage.ship_id
+      entry = state.ships.get((round_id, id)) else panic("a closed round keeps its ships")
+      if is_wanted(id, entry) {
+        wanted.push(response_for(id, entry, passage.baseline, passage))
+      }
+    }
+  } else {
+    line = state.line(round_id)
+    starts = arrival_order(round, line)
+    for i, (id, entry) in line {
+      if is_wanted(id, entry) { wanted.push(response_for(id, entry, starts[i], none)) }
+    }
   }
 
   wanted

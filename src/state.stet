@@ -10,16 +10,26 @@ import ./timetable { Channel, max_length, Ship }
 // The role of the traffic center's accounts. Everyone else is an agent.
 pub const center_role = 1
 
-// A stretch of the channel's time, which is shared out among its ships at `closes_at`.
-pub data Round { closes_at: Moment, channel: Channel }
+// What a ship gets at closing. `baseline` is its start under arrival order, and `payment` is the
+// cents that it receives, which is negative for a charge.
+pub data Passage { ship_id: Text, baseline: Minute, start: Minute, payment: Int }
 
-pub data RoundIndexes { start: store.Index<Minute> }
+// A stretch of the channel's time. It has `passages` once it has been shared out among its ships.
+pub data Round { closes_at: Moment, channel: Channel, passages: List<Passage>? = none }
+
+pub fn Round.is_closed(self) -> Bool { @passages is not none }
+
+// The deadline counts even if the job that closes the round is late.
+pub fn Round.is_open(self, now: Moment) -> Bool { now < @closes_at and not @is_closed() }
+
+pub data RoundIndexes { start: store.Index<Minute>, closing: store.Due }
 
 pub RoundIndexes is store.Indexes<Text, Round> {
-  fn add_keys(edit self, _id: Text, round: Round) { @start.add(round.channel.from) }
+  fn add_keys(edit self, _id: Text, round: Round) {
+    @start.add(round.channel.from)
+    if not round.is_closed() { @closing.add(round.closes_at) }
+  }
 }
-
-pub fn Round.is_open(self, now: Moment) -> Bool { now < @closes_at }
 
 pub type ShipName = Text where 1 <= it.size <= 200
 
@@ -74,8 +84,28 @@ pub State is saved_state.Stored {
     State { rounds, ships, costs } = after  // A new table won't compile until it's listed here.
     is_center = tx.role >= center_role
 
-    center_runs_rounds = rounds.all_changes(before.rounds, (_, _, _) => is_center)
+    // The job has no caller, and may only close a round whose time has come.
+    center_runs_rounds = rounds.all_changes(before.rounds, (_, was, new) => {
+      is_center
+        or (was is some(due)
+          and due.closes_at <= tx.now
+          and new is some(round)
+          and round.is_closed()
+          and round.channel == due.channel)
+    })
+
     tx.guard_rule("only the center runs rounds", center_runs_rounds)
+
+    closing_is_final = rounds.all_old_rows(before.rounds, round => not round.is_closed())
+    tx.guard_rule("a closed round never changes", closing_is_final)
+
+    settled_in_full = rounds.all_changes(before.rounds, (id, _, new) => {
+      passages = new?.passages else return true
+      passages.map(passage => passage.ship_id) == after.line(id).map(((ship_id, _)) => ship_id)
+        and passages.sum(passage => passage.payment) == 0
+    })
+
+    tx.guard_rule("each ship gets one passage, and the payments balance", settled_in_full)
 
     rounds_are_apart = rounds.all_changes(before.rounds, (id, _, new) => {
       new is not some(round) or not after.is_channel_taken(id, round.channel)

@@ -96,3 +96,33 @@ test "a cost is deleted with its ship" {
   expect refusal(open, "center", closing - 1s, state => state.ships.remove(("r", "a")))
     == "a cost is deleted with its ship"
 }
+
+// Closes the round "r", with a payment for each of these ships.
+fn settle(edit state: State, payments: [(Str, Int)]) {
+  passages =
+    payments.map(((ship_id, payment)) => Passage { ship_id, baseline: 100, start: 100, payment })
+  state.rounds.put("r", Round { ..round_from(100), passages })
+}
+
+test "a round only closes early for the center" {
+  open = with_open_round()
+  expect refusal(open, "", closing, state => settle(edit state, [("a", 0)])) == ""
+  expect refusal(open, "center", closing - 1s, state => settle(edit state, [("a", 0)])) == ""
+  expect refusal(open, "", closing - 1s, state => settle(edit state, [("a", 0)]))
+    == "only the center runs rounds"
+}
+
+test "each ship gets one passage, and the payments balance" {
+  (open, rule) = (with_open_round(), "each ship gets one passage, and the payments balance")
+  expect refusal(open, "", closing, state => settle(edit state, [])) == rule
+  expect refusal(open, "", closing, state => settle(edit state, [("a", 0), ("a", 0)])) == rule
+  expect refusal(open, "", closing, state => settle(edit state, [("a", -1)])) == rule
+}
+
+test "a closed round never changes" {
+  var closed = with_open_round()
+  settle(edit closed, [("a", 0)])
+  rule = "a closed round never changes"
+  expect refusal(closed, "center", closing, state => state.rounds.put("r", round_from(100))) == rule
+  expect refusal(closed, "center", closing, state => state.rounds.remove("r")) == rule
+}

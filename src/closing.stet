@@ -1,0 +1,80 @@
+// Closing a round, which fixes every ship's passage and payment in one change.
+import server/http
+import server/jobs
+import server/private_rows
+import server/saved_state { Tx }
+import ./exchanges
+import ./money { HourlyCost }
+import ./state { database, Entry, Passage, State }
+import ./timetable { arrival_order, Channel, is_safe, Ship }
+
+pub fn add_job(edit router: http.Router<Text>) {
+  router.background(
+    () => jobs.when_due(database, state => state.rounds.times(it => it.closing), close)
+  )
+}
+
+pub fn close(edit state: State, edit tx: Tx, round_id: Str) {
+  var round = state.rounds.get(round_id) else panic("only a stored round is closed")
+  line = state.line(round_id)
+  ids = line.map(((id, _)) => id)
+  ships = line.map(((_, entry)) => entry.ship)
+  round.passages = passages_for(round.channel, ids, ships, unseal(state, round_id, ids)) catch _ {
+    panic("the store's rules keep a passage for every ship")
+  }
+
+  state.rounds.put(round_id, round)
+  tx.allow_when_full()
+}
+
+// Keep this private, so that no route can show a cost or try one out before closing.
+fn unseal(state: State, round_id: Str, ship_ids: [Text]) -> List<HourlyCost?> {
+  ship_ids.map(id => {
+    stored = try state.costs.get((round_id, id))
+    try stored.read(private_rows.read_as(stored.owner))
+  })
+}
+
+// The rows that are saved, with the spec's promises stated of them.
+fn passages_for(
+  channel: Channel,
+  ids: [Text],
+  line: [Ship],
+  costs: [HourlyCost?],
+) -> List<Passage> {
+  require ids.size == line.size and costs.size == line.size
+  claim if succeeds {
+    result.map(passage => passage.ship_id) == ids
+      and result.map(passage => passage.baseline) == arrival_order(channel, line)
+      and is_safe(channel, line, result.map(passage => passage.start))
+      and result.map(passage => passage.payment).sum() == 0
+  }
+
+  claim if succeeds {
+    every i, passage in result {
+      if costs[i] is some(cost) and not line[i].is_emergency {
+        cost * (passage.start - passage.baseline) <= 60 * passage.payment
+      } else {
+        passage.start == passage.baseline and passage.payment == 0
+      }
+    }
+  }
+
+  // No agent is billed without getting an earlier time, or held back for nothing.
+  claim if succeeds {
+    every i, passage in result {
+      (passage.payment >= 0 or passage.start < passage.baseline)
+        and (passage.start <= passage.baseline or passage.payment > 0 or costs[i] == some(0))
+    }
+  }
+
+  deal = exchanges.settle(channel, line, costs)
+  List.filled_by(ids.size, i => {
+    Passage {
+      ship_id: ids[i],
+      baseline: deal.baseline[i],
+      start: deal.starts[i],
+      payment: deal.payments[i],
+    }
+  })
+}
