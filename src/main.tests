@@ -1,7 +1,8 @@
 // These tests run the real server on a simulated network, disk and clock.
+import tasks
 import server/access_test { Customer }
 import server/request_search
-import server/scenarios { anonymous, kill, start, wait }
+import server/scenarios { anonymous, kill, power_loss, start, wait }
 import server/two_worlds
 import ./scenes {
   Port, as_emergency, at, center_settings, log_in, new_round, new_ship, on_tides, open_port,
@@ -285,6 +286,74 @@ test "rounds whose deadline passed while the server was down close when it's bac
     wait(1s)
     expect port.outcome_seen_by(port.center) == pair_outcome
     expect port.ann.get("/rounds/{empty.text_at("id")}").json_at("is_closed") == "true"
+  })
+}
+
+// With `only: []` there are no faults, and just the order of the server's tasks changes.
+test "a cost that races with closing counts if and only if it was accepted" {
+  with_server(() => {
+    port = open_port()
+    (_, borealis) = enter_pair(port)
+    replies = simulate(only: [], () => tasks.map_index(3, i => {
+      if i == 0 {
+        state_cost(port.bo, borealis, 300_00)
+      } else {
+        port.center.post("{port.round}/close", "")
+      }
+    }))
+
+    expect [replies[1].status(), replies[2].status()].sorted() == [200, 409]
+    if replies[0].status() == 204 {
+      expect port.outcome_seen_by(port.center) == ["Borealis 12:00 -20000", "Aurora 13:00 20000"]
+    } else {
+      expect replies[0].status() == 409 and port.outcome_seen_by(port.center) == pair_outcome
+    }
+  })
+}
+
+test "of two ships entered at once for the only tide, one gets it" {
+  with_server(() => {
+    port = open_port()
+    tide = on_tides([("12:00", "13:00")])
+    statuses = simulate(only: [], () => {
+      tasks.map_index(2, i => port.try_enter("Deep {i}", "ann", "10:00", tide).status())
+    })
+
+    expect statuses.sorted() == [201, 409] and port.queue_seen_by(port.center).size == 1
+  })
+}
+
+// This runs many times, each with a crash, a power loss or a disk fault inside `simulate`.
+test "whatever fails around the deadline, the round closes with every accepted cost" {
+  with_server(() => {
+    port = open_port()
+    (_, borealis) = enter_pair(port)
+    wait(119m)
+    reply = simulate(() => {
+      sent = state_cost(port.bo, borealis, 300_00)
+      wait(65s)
+      sent
+    })
+
+    wait(2m)
+
+    cost = port.bo.get("{borealis}/cost").int_at("cents_per_hour")
+    if reply.end is :status(204) { expect cost == 300_00 }
+    cents = (cost + 100_00) / 2
+    outcome: List<Text> = ["Borealis 12:00 -{cents}", "Aurora 13:00 {cents}"]
+    expect port.outcome_seen_by(port.center) == outcome
+    power_loss()
+    start([])
+    expect port.outcome_seen_by(port.center) == outcome
+  })
+}
+
+test "a ship is entered once for each idempotency key" {
+  with_server(() => {
+    port = open_port()
+    retrying = Port { ..port, center: port.center.with_header("idempotency-key", "k") }
+    expect retrying.enter("Aurora", "ann", "10:00") == retrying.enter("Aurora", "ann", "10:00")
+    expect port.queue_seen_by(port.center).size == 1
   })
 }
 
