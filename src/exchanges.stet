@@ -6,8 +6,9 @@ import ./money { HourlyCost }
 import ./timetable { arrival_order, Channel, Ship, Window }
 
 // Roughly how many times the search may look at a ship. Other writers wait while a round closes, so
-// a round that needs more keeps the exchanges that were found by then.
-const max_work = 10_000_000
+// a round that needs more keeps the exchanges that were found by then. This much takes about 150
+// ms, and a change to the store may be stopped after a second.
+const max_work = 15_000_000
 
 // Starts from arrival order, and makes exchanges until none saves anything. Neighbors go first, so
 // that a saving is divided between just the two ships that produce it wherever that's possible.

@@ -13,7 +13,12 @@ pub fn add_routes(edit router: http.Router<Text>) {
   router.read("GET /rounds", list)
   router.read("GET /rounds/:round_id", show)
   router.write("DELETE /rounds/:round_id", cancel)
-  router.write("POST /rounds/:round_id/close", close_early)
+
+  // Closing the largest round comes too near the usual limit.
+  router.with(
+    http.Options { cpu: 2s },
+    group => group.write("POST /rounds/:round_id/close", close_early),
+  )
 }
 
 data NewRound is Json {

@@ -1,18 +1,47 @@
-// Runs the built server, for what a simulation can't show: real sockets, files and time.
+// Runs the built server on the largest rounds, for what a simulation can't show: real sockets,
+// files and time. It checks every promise from the replies alone.
 //
 // It starts in an empty folder, with the program's path in PROGRAM, a free port in PORT, and its
 // address in URL.
+import error
 import exec
 import json { Json }
+import random
 import settings
 import web
 
 data Login is Json { name: Text, password: Text }
 data Session is Json { token: Text }
-data NewRound is Json { closes_at: Moment, starts_at: Moment, ends_at: Moment, gap_minutes: Int }
+data Terms is Json { closes_at: Moment, starts_at: Moment, ends_at: Moment, gap_minutes: Int }
 data Made is Json { id: Text }
+data Tide is Json { from: Moment, until: Moment }
+data Cost is Json { cents_per_hour: Int }
+
+data Passage is Json {
+  enters_at: Moment,
+  leaves_at: Moment,
+  charge_cents: Int,
+  compensation_cents: Int,
+}
+
+data Listed is Json { id: Text, arrival_order_enters_at: Moment, passage: Passage }
+data Ships is Json { ships: List<Listed> }
+
+data NewShip is Json {
+  name: Text,
+  agent: Text,
+  arrives_at: Moment,
+  passage_minutes: Int,
+  tide_windows: List<Tide>?,
+  is_emergency: Bool,
+}
 
 const password = "a long password"
+const most_ships = 200
+const most_tides = 64
+const highest_cost = 1_000_000_000
+const longest_round = 744h
+const gap = 10m
 
 // Starts the server, and waits until it says that it's ready.
 fn start() -> exec.Child {
@@ -40,12 +69,120 @@ fn signed_in(path: Url, name: Str) -> web.Client {
   client
 }
 
-fn main() {
-  server = start()
-  center = signed_in("/login", "center")
-  starts_at = (Clock.now() + 1h).round_up(1m)
-  round = NewRound { closes_at: starts_at, starts_at, ends_at: starts_at + 24h, gap_minutes: 10 }
-  _ = center.post_json<Made>("/rounds", json.encode(round))
+// In a `reversed` round each ship costs more than the one ahead, so every pair trades places. A
+// `tidal` one is the same with narrow tides, and a `mixed` one has some of everything.
+type Traffic = reversed | tidal | mixed
 
-  if exec.stop(server, :term, 10s) is not :exited(0) { panic("the server didn't stop cleanly") }
+// Returns the ship and its cost.
+fn draw_ship(
+  traffic: Traffic,
+  number: Int,
+  starts_at: Moment,
+  edit rng: random.Rng,
+) -> (NewShip, Int) {
+  tides = List.filled_by(most_tides, n => Tide {
+    from: starts_at + 690m * n,
+    until: starts_at + 690m * n + 5h,
+  })
+
+  is_mixed = traffic is :mixed
+  ship = NewShip {
+    name: "Ship {number}",
+    agent: "ann",
+    arrives_at: if is_mixed { starts_at + 30m * rng.below(most_ships) } else { starts_at },
+    passage_minutes: if traffic is :reversed { 30 } else { 20 + rng.below(40) },
+    tide_windows: if traffic is :tidal or (is_mixed and rng.below(3) == 0) { tides } else { none },
+    is_emergency: is_mixed and rng.below(20) == 0,
+  }
+
+  (ship, if is_mixed { rng.below(highest_cost) } else { highest_cost / most_ships * (number + 1) })
+}
+
+fn check(holds: Bool, what: Literal) {
+  if not holds { fail error.other("it isn't true that {what}") }
+}
+
+// Returns the cents that the round saved.
+fn check_outcome(listed: [Listed], entered: Map<Text, (NewShip, Int)>) -> Int {
+  check(Set.of(listed.map(each => each.id)).size == most_ships, "every ship has a passage")
+  var balance = 0, saved = 0
+  for i, each in listed {
+    (ship, cost) = entered.get(each.id) else panic("an unknown ship is listed")
+    Passage { enters_at, leaves_at, charge_cents, compensation_cents } = each.passage
+    check(ship.arrives_at <= enters_at, "a ship has arrived")
+    check(leaves_at - enters_at == 1m * ship.passage_minutes, "a ship has its time to pass")
+    check(i == 0 or enters_at - listed[i - 1].passage.leaves_at >= gap, "the gap is kept")
+    if ship.tide_windows is some(tides) {
+      check(
+        tides.any(tide => tide.from <= enters_at and leaves_at <= tide.until),
+        "a ship has water",
+      )
+    }
+
+    delay = (enters_at - each.arrival_order_enters_at).seconds() / 60
+    payment = compensation_cents - charge_cents
+    check(cost * delay <= 60 * payment, "no ship is worse off")
+    check(not ship.is_emergency or (delay == 0 and payment == 0), "an emergency keeps its time")
+    balance += payment
+    saved -= cost * delay
+  }
+
+  check(balance == 0, "the payments balance")
+  saved / 60
+}
+
+// Fills a round, closes it and checks it. Returns its id and its ships.
+fn run_round(center: web.Client, ann: web.Client, traffic: Traffic) -> (Text, Ships) {
+  starts_at = (Clock.now() + 1h).round_up(1m) + longest_round * Int(traffic)
+  terms = Terms {
+    closes_at: starts_at,
+    starts_at,
+    ends_at: starts_at + longest_round,
+    gap_minutes: gap.seconds() / 60,
+  }
+
+  round = center.post_json<Made>("/rounds", json.encode(terms)).id
+  var entered = Map<Text, (NewShip, Int)>(), rng = random.new(1)
+  for number in 0..most_ships {
+    (ship, cost) = draw_ship(traffic, number, starts_at, edit rng)
+    id = center.post_json<Made>("/rounds/{round}/ships", json.encode(ship)).id
+    body = json.encode(Cost { cents_per_hour: cost })
+    _ = ann.request("/rounds/{round}/ships/{id}/cost", web.Request {
+      method: "PUT",
+      body: :json(body),
+    })
+
+    entered[id] = (ship, cost)
+  }
+
+  began = Clock.monotonic()
+  _ = center.post_json<Made>("/rounds/{round}/close", "\{}")
+  took = Clock.monotonic() - began
+  outcome = center.get_json<Ships>("/rounds/{round}/ships")
+  saved = check_outcome(outcome.ships, entered)
+  check(saved > 0, "exchanges were made")
+  if traffic is :reversed {
+    check(
+      outcome.ships.map(each => each.id) == entered.keys().reversed(),
+      "the order is the cheapest",
+    )
+  }
+
+  Console.print("a {traffic.name} round closed in {took}, and saved {saved} cents")
+  (round, outcome)
+}
+
+fn main() {
+  var server = start()
+  (center, ann) = (signed_in("/login", "center"), signed_in("/join", "ann"))
+  rounds = Traffic.all.map(traffic => run_round(center, ann, traffic))
+
+  // The outcomes are really on the disk.
+  _ = exec.stop(server, :kill, 0s)
+  server = start()
+  for (round, outcome) in rounds {
+    check(ann.get_json<Ships>("/rounds/{round}/ships") == outcome, "an outcome survives a crash")
+  }
+
+  check(exec.stop(server, :term, 10s) is :exited(0), "the server stops cleanly")
 }
