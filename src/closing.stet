@@ -10,8 +10,14 @@ import ./timetable { arrival_order, Channel, is_safe, Ship }
 
 pub fn add_job(edit router: http.Router<Text>) {
   router.background(
-    () => jobs.when_due(database, state => state.rounds.times(it => it.closing), close)
+    () => jobs.when_due(database, state => state.rounds.times(it => it.closing), close_if_due)
   )
+}
+
+// If the clock has just been set back, this saves nothing, and the job tries again later.
+fn close_if_due(edit state: State, edit tx: Tx, round_id: Str) {
+  round = state.rounds.get(round_id) else panic("a round that's due is stored")
+  if round.closes_at <= tx.now and not round.is_closed() { close(edit state, edit tx, round_id) }
 }
 
 pub fn close(edit state: State, edit tx: Tx, round_id: Str) {

@@ -62,6 +62,18 @@ pub fn State.open_round(self, round_id: Str, now: Moment) -> Round {
 
 // A round's ships and their ids, in arrival order. Ties stay in the order that they were entered.
 pub fn State.line(self, round_id: Str) -> List<(Text, Entry)> {
+  // Emergencies come first, and nothing else puts a ship ahead of one that arrived before it.
+  claim every j in 0..result.size {
+    every i in 0..j {
+      (ahead, behind) = (result[i].1.ship, result[j].1.ship)
+      if ahead.is_emergency == behind.is_emergency {
+        ahead.arrives <= behind.arrives
+      } else {
+        ahead.is_emergency
+      }
+    }
+  }
+
   entries = @ships.all().under(round_id).to_list().map((((_, id), entry)) => (id, entry))
   entries.sorted_by(((_, entry)) => entry.ship.rank())
 }
@@ -94,10 +106,12 @@ pub State is saved_state.Stored {
           and round.channel == due.channel)
     })
 
-    tx.guard_rule("only the center runs rounds", center_runs_rounds)
+    kept_center_runs_rounds = tx.keeps_rule("only the center runs rounds", center_runs_rounds)
+    proved require kept_center_runs_rounds
 
     closing_is_final = rounds.all_old_rows(before.rounds, round => not round.is_closed())
-    tx.guard_rule("a closed round never changes", closing_is_final)
+    kept_closing_is_final = tx.keeps_rule("a closed round never changes", closing_is_final)
+    proved require kept_closing_is_final
 
     settled_in_full = rounds.all_changes(before.rounds, (id, _, new) => {
       passages = new?.passages else return true
@@ -122,7 +136,9 @@ pub State is saved_state.Stored {
       is_center and before.rounds.get(round_id) is some(round) and round.is_open(tx.now)
     })
 
-    tx.guard_rule("only the center edits ships, and only before closing", center_enters_ships)
+    kept_center_enters_ships =
+      tx.keeps_rule("only the center edits ships, and only before closing", center_enters_ships)
+    proved require kept_center_enters_ships
 
     all_can_pass =
       ships.all_changes(before.ships, ((round_id, _), _, _) => after.has_time_for_all(round_id))
@@ -146,10 +162,15 @@ pub State is saved_state.Stored {
         and round.is_open(tx.now)
     })
 
-    tx.guard_rule("only a ship's agent states its cost, and only before closing", agent_states_cost)
+    kept_agent_states_cost = tx.keeps_rule(
+      "only a ship's agent states its cost, and only before closing",
+      agent_states_cost,
+    )
+    proved require kept_agent_states_cost
 
     cost_goes_with_ship =
       ships.all_changes(before.ships, (key, _, new) => new is not none or not costs.has(key))
-    tx.guard_rule("a cost is deleted with its ship", cost_goes_with_ship)
+    kept_cost_goes_with_ship = tx.keeps_rule("a cost is deleted with its ship", cost_goes_with_ship)
+    proved require kept_cost_goes_with_ship
   }
 }
