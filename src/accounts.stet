@@ -1,4 +1,6 @@
 // Agents sign up here, and everyone logs in. The center's account comes from main's settings.
+import error
+import server/account
 import server/http { Anyone, NoLimit, Request, Response, SignedIn }
 import server/members
 import server/verbs { Verbs }
@@ -16,6 +18,8 @@ pub fn add_routes(edit router: http.Router<Text>) {
 
 // server/members limits these two itself.
 fn join(_: Anyone<NoLimit>, request: Request) -> Response {
+  // The center picks an agent by name, and nothing here could confirm an email address.
+  error.check(not account.text_in(request, "name").has('@'), "a name can't have an @")
   members.sign_up_by_name(request, database)
 }
 

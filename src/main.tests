@@ -115,8 +115,16 @@ test "a ship needs an agent, a name of its own, and tide windows that make sense
       expect port.try_enter("Aurora", "ann", "10:00", tides).status() == 400
     }
 
+    expect port.try_enter(" ", "ann", "10:00").status() == 400
     _ = port.enter("Aurora", "ann", "10:00")
     expect port.try_enter("AURORA", "bo", "10:00").text_at("error") == "duplicate_ship"
+  })
+}
+
+test "an agent can't sign up by an email address, which the center couldn't pick" {
+  with_server(() => {
+    body = `{"name":"ann@example.com","password":"a long password"}`
+    expect anonymous().post("/join", body).status() == 400
   })
 }
 
@@ -378,9 +386,8 @@ fn set_up_customer(name: Str) -> Customer {
   day = "2027-03-1{center.get("/rounds").int_at("rounds.size")}"
   terms = new_round("{day}T00:00:00Z", "{day}T01:00:00Z", "{day}T23:00:00Z")
   ships = "/rounds/{center.post("/rounds", terms).text_at("id")}/ships"
-  tide = json.object().put("from", "{day}T02:00:00Z").put("until", "{day}T05:00:00Z").finish()
-  ship =
-    center.post(ships, new_ship("{name} star", name, "10:00", `,"tide_windows":[` + tide + "]"))
+  tides = on_tides([("02:00", "05:00"), ("14:00", "17:00")]).replace("2027-03-01", day)
+  ship = center.post(ships, new_ship("{name} star", name, "10:00", tides))
   _ = state_cost(agent, "{ships}/{ship.text_at("id")}", 12_000)
 
   // This leaves a free day, on which the tests can open a round of their own.

@@ -31,7 +31,8 @@ pub RoundIndexes is store.Indexes<Text, Round> {
   }
 }
 
-pub type ShipName = Text where 1 <= it.size <= 200
+pub type ShipName = Text
+  where it.size <= 200 and not it.is_blank(), "must have 1 to 200 bytes, and not be blank"
 
 // A ship in one round.
 pub data Entry { name: ShipName, agent_id: Text, agent_name: Text, ship: Ship }
