@@ -153,6 +153,12 @@ test "the center amends a ship, and what it leaves out stays" {
     expect port.queue_seen_by(port.center) == ["Deep 12:00", "First 13:00"]
     expect port.bo.get(deep).text_at("tide_windows.0.until") == at("14:00")
     expect port.ann.get(deep).status() == 404
+
+    tides = on_tides([("15:00", "16:00"), ("20:00", "21:00")])
+    expect port.center.patch(deep, `{"is_emergency":false` + tides + "}").status() == 200
+    expect port.queue_seen_by(port.center) == ["First 12:00", "Deep 15:00"]
+    expect port.center.patch(deep, `{"tide_windows":null}`).status() == 200
+    expect port.queue_seen_by(port.center) == ["First 12:00", "Deep 13:00"]
   })
 }
 
@@ -196,6 +202,17 @@ test "an agent states, changes and retracts a cost until closing" {
     expect state_cost(port.ann, ship, 800).text_at("error") == "closed"
     expect port.ann.delete("{ship}/cost").text_at("error") == "closed"
     expect port.ann.get("{ship}/cost").int_at("cents_per_hour") == 700
+  })
+}
+
+test "a session that has logged out can't reach a cost" {
+  with_server(() => {
+    port = open_port()
+    ship = port.enter("Aurora", "ann", "10:00")
+    expect state_cost(port.ann, ship, 500).status() == 204
+    expect port.ann.post("/logout", "").status() == 204
+    expect port.ann.get("{ship}/cost").status() == 401
+    expect log_in("ann").get("{ship}/cost").int_at("cents_per_hour") == 500
   })
 }
 
