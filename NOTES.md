@@ -18,3 +18,32 @@
 4. Charges and compensation balance to the cent, and the center keeps nothing.
 5. Nobody but me can read or change the cost that I stated, and that includes the center.
 6. At closing every ship gets one passage time and one amount, and neither ever changes.
+
+## Other rules
+- There's one channel, which holds one ship at a time in either direction. The gap runs from one
+  ship's exit to the next one's entry.
+- A ship's whole passage lies inside one tide window. Its windows are listed in order, with time
+  between them. A ship that needs no tide has none, and an empty list is refused.
+- A ship's passage and the gap after it end by the round's `ends_at`, and rounds can't overlap.
+- Under arrival order, a ship may use time that those ahead of it can't, as when they wait for the
+  tide, if it delays none of them. Ships that arrive together go in the order they were entered.
+- The channel is kept clear for an emergency that's yet to arrive. An emergency obeys tides and gaps
+  too, and any cost stated for it is ignored.
+- Stating no cost keeps a ship's time. Stating 0 offers it to anyone, for a share of the saving.
+- An exchange swaps two ships or moves one past several. Every ship whose time it changes shares
+  the saving, even one that only moves up into room that was made.
+- Parts of a cent are rounded in each ship's favor, and an exchange has to save a cent after that.
+  Odd cents of a saving go to the ships that were first in line.
+- The result needn't be the cheapest possible. In a round of over 100 ships or so, the search may
+  also reach its limit of work and stop early. Rules 1 to 6 hold all the same.
+- The center sees times and amounts after closing, but no costs. An agent sees only their own ships.
+  In a small round, the amounts can let either work out another ship's cost.
+- A cost stays when the center amends its ship, and is deleted with the ship or the round.
+- If the server is down at `closes_at`, the round closes when it's back, with the costs that were
+  stated in time, even if some passage times have gone by.
+- The service says who owes what, and moves no money.
+- Anyone may join as an agent, so the center has to learn an agent's account name from them. A name
+  can't have an @, an account can't be deleted, and the center can't be an agent.
+- Two ships in a round can't share a name, whatever its case.
+- A round lasts at most 31 days and has at most 200 ships. A ship has at most 64 tide windows, and
+  a cost of at most 1,000,000,000 cents an hour.
