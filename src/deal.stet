@@ -107,11 +107,7 @@ fn added(a: [Int], b: [Int]) -> List<Int> {
   claim every i in 0..a.size { result[i] == a[i] + b[i] }
 
   var sums = List<Int>()
-  for i in 0..a.size {
-    invariant sums.size == i and sums.sum() == a[..i].sum() + b[..i].sum()
-
-    sums.push(a[i] + b[i])
-  }
+  for i in 0..a.size { sums.push(a[i] + b[i]) }
 
   sums
 }

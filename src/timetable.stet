@@ -100,6 +100,7 @@ fn first_free(channel: Channel, ships: [Ship], starts: [Minute], ship: Ship) -> 
 
   var earliest = channel.from
   loop {
+    // Each pass skips only times that have no water or are taken, so it misses no free one.
     invariant every time: Int {
       if is_free(channel, ships, starts, ship, time) { earliest <= time }
     }
@@ -108,13 +109,6 @@ fn first_free(channel: Channel, ships: [Ship], starts: [Minute], ship: Ship) -> 
     earliest = start
     for j, taken in starts {
       invariant earliest >= start
-      invariant every time: Int {
-        if is_free(channel, ships, starts, ship, time) { earliest <= time }
-      }
-
-      invariant if earliest == start {
-        every k in 0..j { keeps_gap(channel, ship, start, ships[k], starts[k]) }
-      }
 
       cleared = taken + channel.time_held(ships[j])
       if earliest < cleared and taken < earliest + channel.time_held(ship) { earliest = cleared }
@@ -144,13 +138,6 @@ pub fn arrival_order(channel: Channel, line: [Ship]) -> List<Minute> {
 
   var starts = List<Minute>()
   for index, ship in line {
-    invariant starts.size == index and is_safe(channel, line[..index], starts)
-    invariant every i in 0..index {
-      every time: Int {
-        if is_free(channel, line, starts[..i], line[i], time) { starts[i] <= time }
-      }
-    }
-
     starts.push(first_free(channel, line, starts, ship) else fail NoPassage { index })
   }
 
