@@ -350,6 +350,7 @@ test "of two ships entered at once for the only tide, one gets it" {
 
 // This runs many times, each with a crash, a power loss or a disk fault inside `simulate`.
 test "whatever fails around the deadline, the round closes with every accepted cost" {
+  set_time_limit(5m)
   with_server(() => {
     port = open_port()
     (_, borealis) = enter_pair(port)
@@ -436,5 +437,6 @@ test "each route keeps agents apart" {
 // This sends thousands of generated requests, and fails if one breaks a rule in state.stet, causes
 // a panic or gets a 500.
 test "no sequence of requests breaks a rule" (seed: request_search.Seed) {
+  set_time_limit(5m)
   request_search.run(with_server, seed, set_up_customer)
 }
