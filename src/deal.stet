@@ -29,6 +29,42 @@ pub type Deal {
     }
   }
 
+  // No method changes the terms, or pays anyone but by an equal share of what it saves.
+  claim every method {
+    has_same_terms(old self, self) and shares_equally(old self, self)
+  }
+
+spec fn has_same_terms(was: Deal, now: Deal) -> Bool {
+  now.channel == was.channel
+    and now.line == was.line
+    and now.costs == was.costs
+    and now.baseline == was.baseline
+}
+
+// The cents that a ship loses by moving to `start`, with a part of a cent rounded in its favor.
+spec fn Deal.loss(self, index: Int, start: Int) -> Int {
+  ((@costs[index] else 0) * (start - @starts[index])).ceil_div(60)
+}
+
+// What a ship is paid from one deal to the next, beyond its loss.
+spec fn share(was: Deal, now: Deal, index: Int) -> Int {
+  now.payments[index] - was.payments[index] - was.loss(index, now.starts[index])
+}
+
+// The ships that move get the same share to within a cent, and the others get nothing. Since the
+// payments balance, the shares add up to the whole saving.
+spec fn shares_equally(was: Deal, now: Deal) -> Bool {
+  every i in 0..was.line.size {
+    if now.starts[i] == was.starts[i] {
+      now.payments[i] == was.payments[i]
+    } else {
+      share(was, now, i) >= 0 and every j in 0..was.line.size {
+        if now.starts[j] != was.starts[j] { share(was, now, i) <= share(was, now, j) + 1 }
+      }
+    }
+  }
+}
+
 // Arrival order, in which nobody pays.
 pub fn Deal.new(channel: Channel, line: [Ship], costs: [HourlyCost?]) -> Deal {
   require costs.size == line.size
@@ -56,9 +92,20 @@ pub fn Deal.exchange(edit self, starts: [Minute]) -> Bool {
   require starts.size == @line.size
   claim if result { @starts == starts } else { self == old self }
 
+  // It's made if and only if it's allowed and saves a cent.
+  claim result
+    == (is_safe(@channel, @line, starts)
+      and every i in 0..starts.size {
+        starts[i] == (old @starts)[i] or (not @line[i].is_emergency and @costs[i] is not none)
+      }
+      and range_list(0, starts.size).sum(i => (old self).loss(i, starts[i])) < 0)
+
   if not @may_move_to(starts) { return false }
   moves =
     List.filled_by(starts.size, i => Move { cost: @costs[i] else 0, delay: starts[i] - @starts[i] })
+  prove every i in 0..starts.size { moves[i].break_even() == @loss(i, starts[i]) }
+  prove moves.map(move => move.break_even())
+    == range_list(0, starts.size).map(i => @loss(i, starts[i]))
   payments = money.divide_saving(moves) else return false
   @payments = added(@payments, payments)
   @starts = starts
