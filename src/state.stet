@@ -141,8 +141,15 @@ pub State is saved_state.Stored {
       tx.keeps_rule("only the center edits ships, and only before closing", center_enters_ships)
     proved require kept_center_enters_ships
 
-    all_can_pass =
-      ships.all_changes(before.ships, ((round_id, _), _, _) => after.has_time_for_all(round_id))
+    // Closing relies on this, and an edit to either a ship or its round can break it.
+    all_can_pass = ships.all_changes(
+      before.ships,
+      ((round_id, _), _, _) => after.has_time_for_all(round_id),
+    )
+      and rounds.all_changes(before.rounds, (id, was, new) => {
+        was?.channel == new?.channel or after.has_time_for_all(id)
+      })
+
     tx.guard_rule("every ship has a passage under arrival order", all_can_pass)
 
     within_quota = ships.all_changes(

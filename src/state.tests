@@ -61,6 +61,20 @@ test "every ship has a passage under arrival order" {
     == "every ship has a passage under arrival order"
 }
 
+fn set_channel(edit state: State, from: Int, until: Int, gap: Int) {
+  state.rounds.put("r", Round { closes_at: closing, channel: Channel { from, until, gap } })
+}
+
+test "no change to a round leaves one of its ships without a passage" {
+  (open, now) = (with_open_round(), closing - 1s)
+  rule = "every ship has a passage under arrival order"
+  expect refusal(open, "center", now, state => set_channel(edit state, 160, 200, 10)) == ""
+  expect refusal(open, "center", now, state => set_channel(edit state, 161, 200, 10)) == rule
+  expect refusal(open, "center", now, state => set_channel(edit state, 100, 139, 10)) == rule
+  expect refusal(open, "center", now, state => set_channel(edit state, 100, 200, 71)) == rule
+  expect refusal(open, "center", now, state => state.rounds.remove("r")) == rule
+}
+
 test "a round's ships are limited" {
   var full = State {}
   full.rounds.put("r", Round {
