@@ -1,6 +1,10 @@
 # Notes
 
 ## Open questions
+- **Which gap counts between two rounds?** Here it's the longer of the two. A round's last gap ends
+  by its `ends_at`, so the next may begin right then, unless its gap is longer. Then it has to begin
+  later by the difference, and whichever of the two is opened second is refused if it doesn't. Rounds
+  that were opened before this rule keep their times, and only the earlier one's gap between them.
 - **Is a ship owed anything for waiting behind an emergency?** Here it isn't. "Arrival order" means
   emergencies first and then the rest as they arrived, and only moves away from that are paid for.
 - **What if a ship fits no tide window?** Every agent has to get a passage time, so the center's
@@ -13,7 +17,7 @@
 ## What must always hold
 1. By the cost that I stated, my ship is never worse off than under arrival order.
 2. My ship is never sent into the channel before it has arrived, outside its tide windows, or
-   within the safe gap of another ship.
+   within the safe gap of another ship, in its own round or any other.
 3. Nobody can buy emergency priority, or pay to delay a ship that has it.
 4. Charges and compensation balance to the cent, and the center keeps nothing.
 5. Nobody but me can read or change the cost that I stated, and that includes the center.

@@ -58,6 +58,30 @@ test "a round may touch another, but not overlap it" {
   })
 }
 
+// The earlier round has no gap, so a ship in it may leave as late as 13:00.
+test "the longer gap holds between two rounds, whichever is opened first" {
+  is_reversed = each(false, true)
+  with_server(() => {
+    center = log_in("center")
+    earlier = new_round(at("11:00"), at("12:00"), at("13:00"), gap_minutes: 0)
+    for (starts_at, status) in [("13:00", 409), ("13:29", 409), ("13:30", 201)] {
+      later = new_round(at("11:00"), at(starts_at), at("17:00"), gap_minutes: 30)
+      first = center.post("/rounds", if is_reversed { later } else { earlier })
+      expect center.post("/rounds", if is_reversed { earlier } else { later }).status() == status
+      expect center.delete("/rounds/{first.text_at("id")}").status() == 204
+    }
+  })
+}
+
+test "a round with a shorter gap may begin as the one before it ends" {
+  with_server(() => {
+    center = log_in("center")
+    _ = open_round(center)
+    next = new_round(at("11:00"), at("23:00"), at("23:30"), gap_minutes: 0)
+    expect center.post("/rounds", next).status() == 201
+  })
+}
+
 test "agents see the rounds, latest first" {
   with_server(() => {
     (center, ann) = (log_in("center"), sign_up("ann"))

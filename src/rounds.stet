@@ -61,6 +61,10 @@ fn open(center: Staff<Text>, request: Request, new: NewRound) -> Response {
   database.write(request, center, (state, tx) => {
     (id, round) = (tx.new_id(), new.to_round(tx.now))
     state.rounds.insert(id, round)
+    if state.is_channel_taken(id, round.channel) {
+      fail error.conflict("another round has the channel at that time, or within the safe gap")
+    }
+
     Created(response_for(id, round)).respond()
   })
 }

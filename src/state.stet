@@ -48,11 +48,16 @@ pub type State {
 
 pub State is store.Tables
 
-// Whether a round other than `id` has any of this channel time. No round is longer than
-// `max_length`, so one that began before that can't reach it.
+// Whether a round other than `id` clashes with this channel time. No round or gap is longer than
+// `max_length`, so only those that begin nearby can.
 pub fn State.is_channel_taken(self, id: Str, channel: Channel) -> Bool {
-  nearby = @rounds.all_by(it => it.start).after(channel.from - max_length).before(channel.until)
-  nearby.to_list().any(((other_id, other)) => other_id != id and other.channel.overlaps(channel))
+  claim result == any other_id: Text {
+    other_id != id and @rounds.row(other_id) is some(other) and other.channel.clashes_with(channel)
+  }
+
+  (earliest, latest) = (channel.from - channel.gap - max_length, channel.until + max_length)
+  nearby = @rounds.all_by(it => it.start).after(earliest).before(latest).to_list()
+  nearby.any(((other_id, other)) => other_id != id and other.channel.clashes_with(channel))
 }
 
 pub fn State.open_round(self, round_id: Str, now: Moment) -> Round {
@@ -122,15 +127,14 @@ pub State is saved_state.Stored {
 
     tx.guard_rule("each ship gets one passage, and the payments balance", settled_in_full)
 
-    rounds_are_apart = rounds.all_changes(before.rounds, (id, _, new) => {
-      new is not some(round) or not after.is_channel_taken(id, round.channel)
+    // A round that was saved before the gap counted between rounds can still close.
+    rounds_are_apart = rounds.all_changes(before.rounds, (id, was, new) => {
+      round = new else return true
+      was?.channel == round.channel or not after.is_channel_taken(id, round.channel)
     })
 
-    tx.guard_rule(
-      "rounds never overlap",
-      rounds_are_apart,
-      message: "another round has the channel at that time",
-    )
+    kept_rounds_are_apart = tx.keeps_rule("rounds are a safe gap apart", rounds_are_apart)
+    proved require kept_rounds_are_apart
 
     // This is also what keeps emergency priority out of agents' hands.
     center_enters_ships = ships.all_changes(before.ships, ((round_id, _), _, _) => {

@@ -40,10 +40,39 @@ test "only the center runs rounds" {
 
 test "the longest round keeps the channel to its last minute" {
   var long = State {}
-  channel = Channel { from: 100, until: 100 + max_length, gap: 0 }
+  channel = Channel { from: 100, until: 100 + max_length, gap: 10 }
   long.rounds.put("r", Round { closes_at: closing, channel })
   expect long.is_channel_taken("s", round_from(channel.until - 1).channel)
   expect not long.is_channel_taken("s", round_from(channel.until).channel)
+}
+
+test "the longest gap reaches past the longest round" {
+  first = Channel { from: 100, until: 100 + max_length, gap: 0 }
+  for (wait, is_taken) in [(max_length - 1, true), (max_length, false)] {
+    second = Channel { from: first.until + wait, until: first.until + wait + 1, gap: max_length }
+    for (stored, wanted) in [(first, second), (second, first)] {
+      var state = State {}
+      state.rounds.put("r", Round { closes_at: closing, channel: stored })
+      expect state.is_channel_taken("s", wanted) == is_taken
+    }
+  }
+}
+
+test "rounds are a safe gap apart" {
+  var open = with_open_round()
+  (now, rule) = (closing - 1s, "rounds are a safe gap apart")
+  expect refusal(open, "center", now, state => state.rounds.put("s", round_from(199))) == rule
+
+  open.rounds.put("s", round_from(0))
+  expect refusal(open, "center", now, state => set_channel(edit state, 100, 200, 11)) == rule
+  expect refusal(open, "center", now, state => set_channel(edit state, 101, 200, 11)) == ""
+}
+
+test "a round that an earlier release saved too near another still closes" {
+  var open = with_open_round()
+  channel = Channel { from: 0, until: 100, gap: 0 }
+  open.rounds.put("s", Round { closes_at: closing, channel })
+  expect refusal(open, "", closing, state => settle(edit state, [("a", 0)])) == ""
 }
 
 test "only the center edits ships, and only before closing" {

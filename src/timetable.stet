@@ -8,13 +8,24 @@ pub const max_length = 31 * 24 * 60
 pub type Length = Int where 0 <= it <= max_length
 
 // The channel's time in one round. It holds one ship at once, and then stays empty for the `gap`.
-// The last gap also ends by `until`, so the next round can begin right then.
+// The last gap also ends by `until`, so a round whose gap is no longer can begin right then.
 pub data Channel { from: Minute, until: Minute, gap: Length }
   where from < until <= from + max_length
 
-pub fn Channel.overlaps(self, other: Channel) -> Bool {
-  @from < other.until and other.from < @until
+// Whether the two rounds overlap, or their ships could come within the gap of either one.
+pub fn Channel.clashes_with(self, other: Channel) -> Bool {
+  claim result or @until <= other.from or other.until <= @from
+  claim every a: Ship, b: Ship, a_start: Int, b_start: Int {
+    if not result and may_enter(self, a, a_start) and may_enter(other, b, b_start) {
+      keeps_gap(self, a, a_start, b, b_start) and keeps_gap(other, a, a_start, b, b_start)
+    }
+  }
+
+  other.from < @clear_for(other) and @from < other.clear_for(self)
 }
+
+// The first time at which `next` could begin after this round. The longer of their gaps counts.
+fn Channel.clear_for(self, next: Channel) -> Minute { @until + max(next.gap - @gap, 0) }
 
 pub data Window { from: Minute, until: Minute }
 
