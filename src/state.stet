@@ -66,21 +66,41 @@ pub fn State.open_round(self, round_id: Str, now: Moment) -> Round {
   round
 }
 
+// Emergencies come first, and nothing else puts a ship ahead of one that arrived before it. Ids
+// break a tie, and they rise in the order that ships are entered.
+pub spec fn is_ahead(a_id: Str, a: Ship, b_id: Str, b: Ship) -> Bool {
+  if a.is_emergency != b.is_emergency { return a.is_emergency }
+  a.arrives < b.arrives or (a.arrives == b.arrives and a_id < b_id)
+}
+
 // A round's ships and their ids, in arrival order. Ties stay in the order that they were entered.
 pub fn State.line(self, round_id: Str) -> List<(Text, Entry)> {
-  // Emergencies come first, and nothing else puts a ship ahead of one that arrived before it.
-  claim every j in 0..result.size {
-    every i in 0..j {
-      (ahead, behind) = (result[i].1.ship, result[j].1.ship)
-      if ahead.is_emergency == behind.is_emergency {
-        ahead.arrives <= behind.arrives
-      } else {
-        ahead.is_emergency
-      }
+  // It has all of the round's ships as they're stored, and no others.
+  claim every (id, entry) in result { @ships.row((round_id, id)) == some(entry) }
+  claim every id: Text {
+    if @ships.row((round_id, id)) is not none {
+      any (listed, _) in result { listed == id }
     }
   }
 
-  entries = @ships.all().under(round_id).to_list().map((((_, id), entry)) => (id, entry))
+  // Only one order meets this, and it has no ship twice.
+  claim every j in 0..result.size {
+    every i in 0..j {
+      is_ahead(result[i].0, result[i].1.ship, result[j].0, result[j].1.ship)
+    }
+  }
+
+  rows = @ships.all().under(round_id).to_list()
+  prove every row in rows { row.0.0 == round_id }
+  prove every j in 0..rows.size {
+    every i in 0..j { rows[i].0 < rows[j].0 }
+  }
+
+  entries = rows.map((((_, id), entry)) => (id, entry))
+  prove every j in 0..entries.size {
+    every i in 0..j { entries[i].0 < entries[j].0 }
+  }
+
   entries.sorted_by(((_, entry)) => entry.ship.rank())
 }
 
