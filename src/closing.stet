@@ -5,8 +5,9 @@ import server/private_rows
 import server/saved_state { Tx }
 import ./exchanges
 import ./money { HourlyCost }
+import ./promises
 import ./state { database, Entry, Passage, State }
-import ./timetable { arrival_order, Channel, is_safe, Ship }
+import ./timetable { Channel, is_arrival_order, is_safe, Ship }
 
 pub fn add_job(edit router: http.Router<Text>) {
   router.background(
@@ -21,20 +22,29 @@ fn close_if_due(edit state: State, edit tx: Tx, round_id: Str) {
 }
 
 pub fn close(edit state: State, edit tx: Tx, round_id: Str) {
+  claim state.rounds.row(round_id) is some(round)
+    and round.passages is some(passages)
+    and promises.is_settled(state, round_id, round.channel, passages)
+
   var round = state.rounds.get(round_id) else panic("only a stored round is closed")
   line = state.line(round_id)
   ids = line.map(((id, _)) => id)
   ships = line.map(((_, entry)) => entry.ship)
-  round.passages = passages_for(round.channel, ids, ships, unseal(state, round_id, ids)) catch _ {
+  passages = passages_for(round.channel, ids, ships, unseal(state, round_id, ids)) catch _ {
     panic("the store's rules keep a passage for every ship")
   }
 
+  proof promises.baselines_are_true(state, round_id, round.channel, passages, ships)
+  round.passages = passages
   state.rounds.put(round_id, round)
   tx.allow_when_full()
 }
 
 // Keep this private, so that no route can show a cost or try one out before closing.
 fn unseal(state: State, round_id: Str, ship_ids: [Text]) -> List<HourlyCost?> {
+  claim result.size == ship_ids.size
+  claim every i, id in ship_ids { result[i] == promises.stated_cost(state, round_id, id) }
+
   ship_ids.map(id => {
     stored = try state.costs.get((round_id, id))
     try stored.read(private_rows.read_as(stored.owner))
@@ -51,7 +61,7 @@ fn passages_for(
   require ids.size == line.size and costs.size == line.size
   claim if succeeds {
     result.map(passage => passage.ship_id) == ids
-      and result.map(passage => passage.baseline) == arrival_order(channel, line)
+      and is_arrival_order(channel, line, result.map(passage => passage.baseline))
       and is_safe(channel, line, result.map(passage => passage.start))
       and result.map(passage => passage.payment).sum() == 0
   }

@@ -2,7 +2,7 @@
 // whatever exchanges are proposed.
 import ./minutes { Minute }
 import ./money { HourlyCost, Move }
-import ./timetable { arrival_order, Channel, is_safe, keeps_gap, may_enter, Ship }
+import ./timetable { arrival_order, Channel, is_arrival_order, is_safe, keeps_gap, may_enter, Ship }
 
 // Each list has an item for each ship in the line. A cost is none if its agent stated none.
 pub type Deal {
@@ -14,6 +14,7 @@ pub type Deal {
   pub readonly payments: List<Int>,
 }
   claim @costs.size == @line.size and @baseline.size == @line.size and @payments.size == @line.size
+  claim is_arrival_order(@channel, @line, @baseline)
   claim is_safe(@channel, @line, @starts)
   claim @payments.sum() == 0
 
@@ -69,10 +70,7 @@ spec fn shares_equally(was: Deal, now: Deal) -> Bool {
 pub fn Deal.new(channel: Channel, line: [Ship], costs: [HourlyCost?]) -> Deal {
   require costs.size == line.size
   claim if succeeds {
-    result.channel == channel
-      and result.line == line
-      and result.costs == costs
-      and result.baseline == arrival_order(channel, line)
+    result.channel == channel and result.line == line and result.costs == costs
   }
 
   baseline = arrival_order(channel, line)

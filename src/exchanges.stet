@@ -3,7 +3,7 @@
 import ./deal { Deal }
 import ./minutes { Minute }
 import ./money { HourlyCost }
-import ./timetable { arrival_order, Channel, Ship, Window }
+import ./timetable { Channel, Ship, Window }
 
 // Roughly how many times the search may look at a ship. Other writers wait while a round closes, so
 // a round that needs more keeps the exchanges that were found by then. This much takes about 150
@@ -15,10 +15,7 @@ const max_work = 15_000_000
 pub fn settle(channel: Channel, line: [Ship], costs: [HourlyCost?]) -> Deal {
   require costs.size == line.size
   claim if succeeds {
-    result.channel == channel
-      and result.line == line
-      and result.costs == costs
-      and result.baseline == arrival_order(channel, line)
+    result.channel == channel and result.line == line and result.costs == costs
   }
 
   var deal = Deal(channel, line, costs), search = Search(deal)

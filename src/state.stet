@@ -5,6 +5,7 @@ import server/saved_state { Tx }
 import server/store
 import ./minutes { Minute }
 import ./money { HourlyCost }
+import ./promises
 import ./timetable { Channel, max_length, Ship }
 
 // The role of the traffic center's accounts. Everyone else is an agent.
@@ -204,5 +205,13 @@ pub State is saved_state.Stored {
       ships.all_changes(before.ships, (key, _, new) => new is not none or not costs.has(key))
     kept_cost_goes_with_ship = tx.keeps_rule("a cost is deleted with its ship", cost_goes_with_ship)
     proved require kept_cost_goes_with_ship
+
+    // Only tests skip this, to break a rule on purpose.
+    if not tx.skips_proof {
+      proof promises.untouched_rounds_stay_settled(before, after)
+      proved require if promises.closed_rounds_are_settled(before) {
+        promises.closed_rounds_are_settled(after)
+      }
+    }
   }
 }

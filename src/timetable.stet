@@ -73,6 +73,15 @@ pub spec fn is_safe(channel: Channel, ships: [Ship], starts: [Int]) -> Bool {
     }
 }
 
+// Each ship has the first safe time that those ahead of it leave. Only one timetable does.
+pub spec fn is_arrival_order(channel: Channel, line: [Ship], starts: [Int]) -> Bool {
+  is_safe(channel, line, starts) and every i in 0..line.size {
+    every time: Int {
+      if is_free(channel, line, starts[..i], line[i], time) { starts[i] <= time }
+    }
+  }
+}
+
 // The time from this ship's entry until the next may enter.
 pub fn Channel.time_held(self, ship: Ship) -> Int { ship.crossing + @gap }
 
@@ -138,14 +147,7 @@ pub data NoPassage { index: Size }
 // The timetable if nobody pays. Each ship in the line takes the first time that those ahead of it
 // have left free, so a ship may pass while one ahead of it waits for the tide, but never delays it.
 pub fn arrival_order(channel: Channel, line: [Ship]) -> List<Minute> {
-  claim if succeeds { is_safe(channel, line, result) }
-  claim if succeeds {
-    every i in 0..line.size {
-      every time: Int {
-        if is_free(channel, line, result[..i], line[i], time) { result[i] <= time }
-      }
-    }
-  }
+  claim if succeeds { is_arrival_order(channel, line, result) }
 
   var starts = List<Minute>()
   for index, ship in line {

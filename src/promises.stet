@@ -1,0 +1,143 @@
+// The spec's promises, stated of the stored rows. `State.rules` has every route and job prove that
+// it keeps them true. None of this runs.
+import server/private_rows
+import ./money { HourlyCost }
+import ./state { is_ahead, Passage, State }
+import ./timetable { Channel, is_arrival_order, is_free, keeps_gap, may_enter, Ship }
+
+pub spec fn closed_rounds_are_settled(state: State) -> Bool {
+  every round_id: Text {
+    if state.rounds.row(round_id) is some(round) and round.passages is some(passages) {
+      is_settled(state, round_id, round.channel, passages)
+    }
+  }
+}
+
+pub proof fn new_store_keeps_promises() { claim closed_rounds_are_settled(State {}) }
+
+// These passages are safe and fair by the ships and the costs that are stored for this round.
+pub spec fn is_settled(state: State, round_id: Str, channel: Channel, passages: [Passage]) -> Bool {
+  opaque
+  lists_the_line(state, round_id, passages)
+    and has_true_baselines(state, round_id, channel, passages)
+    and passages.map(passage => passage.payment).sum() == 0
+    and every i, passage in passages {
+      ship_in(state, round_id, passage) is some(ship)
+        and is_fair(ship, stated_cost(state, round_id, passage.ship_id), passage)
+        and may_enter(channel, ship, passage.start)
+        and every j in 0..i {
+          ship_in(state, round_id, passages[j]) is some(other)
+            and keeps_gap(channel, ship, passage.start, other, passages[j].start)
+        }
+    }
+}
+
+pub spec fn ship_in(state: State, round_id: Str, passage: Passage) -> Ship? {
+  state.ships.row((round_id, passage.ship_id))?.ship
+}
+
+// Each of the round's ships has just one passage, and they're listed in arrival order.
+pub spec fn lists_the_line(state: State, round_id: Str, passages: [Passage]) -> Bool {
+  every ship_id: Text {
+    if state.ships.row((round_id, ship_id)) is not none {
+      any passage in passages { passage.ship_id == ship_id }
+    }
+  }
+    and every i, passage in passages {
+      ship_in(state, round_id, passage) is some(ship) and every j in 0..i {
+        ship_in(state, round_id, passages[j]) is some(ahead)
+          and is_ahead(passages[j].ship_id, ahead, passage.ship_id, ship)
+      }
+    }
+}
+
+// Each ship's baseline is the first safe time that the baselines ahead of it leave.
+pub spec fn has_true_baselines(
+  state: State,
+  round_id: Str,
+  channel: Channel,
+  passages: [Passage],
+) -> Bool {
+  every i, passage in passages {
+    fits_in_line(state, round_id, channel, passages, i, passage.baseline) and every time: Int {
+      if fits_in_line(state, round_id, channel, passages, i, time) { passage.baseline <= time }
+    }
+  }
+}
+
+// The ship at this `place` could enter at this time, if those ahead of it kept their baselines.
+pub spec fn fits_in_line(
+  state: State,
+  round_id: Str,
+  channel: Channel,
+  passages: [Passage],
+  place: Int,
+  time: Int,
+) -> Bool {
+  0 <= place < passages.size
+    and ship_in(state, round_id, passages[place]) is some(ship)
+    and may_enter(channel, ship, time)
+    and every j in 0..place {
+      ship_in(state, round_id, passages[j]) is some(ahead)
+        and keeps_gap(channel, ship, time, ahead, passages[j].baseline)
+    }
+}
+
+// The ship is no worse off than under arrival order. An emergency, or a ship with no stated cost,
+// keeps its time and neither pays nor is paid.
+pub spec fn is_fair(ship: Ship, cost: HourlyCost?, passage: Passage) -> Bool {
+  if cost is some(hourly) and not ship.is_emergency {
+    hourly * (passage.start - passage.baseline) <= 60 * passage.payment
+  } else {
+    passage.start == passage.baseline and passage.payment == 0
+  }
+}
+
+pub spec fn stated_cost(state: State, round_id: Str, ship_id: Str) -> HourlyCost? {
+  stored = state.costs.row((round_id, ship_id)) else return none
+  cost = stored.read(private_rows.read_as(stored.owner)) else return none
+  cost
+}
+
+// What `arrival_order` claims of a list of ships is what's promised of the stored ones.
+pub proof fn baselines_are_true(
+  state: State,
+  round_id: Str,
+  channel: Channel,
+  passages: [Passage],
+  line: [Ship],
+) {
+  require is_arrival_order(channel, line, passages.map(passage => passage.baseline))
+  require every i, passage in passages { ship_in(state, round_id, passage) == some(line[i]) }
+  claim has_true_baselines(state, round_id, channel, passages)
+
+  baselines = passages.map(passage => passage.baseline)
+  prove every i in 0..line.size {
+    every time: Int {
+      if fits_in_line(state, round_id, channel, passages, i, time) {
+        is_free(channel, line, baselines[..i], line[i], time)
+      }
+    }
+  }
+}
+
+// The change left this round's ships, and their costs, as they were.
+pub spec fn has_same_ships(before: State, after: State, round_id: Str) -> Bool {
+  every ship_id: Text {
+    key = (round_id, ship_id)
+    after.ships.row(key) == before.ships.row(key)
+      and stated_cost(after, round_id, ship_id) == stated_cost(before, round_id, ship_id)
+  }
+}
+
+// This is all that a route needs, unless it closes a round.
+pub proof fn untouched_rounds_stay_settled(before: State, after: State) {
+  claim every round_id: Text {
+    if before.rounds.row(round_id) is some(round)
+        and round.passages is some(passages)
+        and is_settled(before, round_id, round.channel, passages)
+        and has_same_ships(before, after, round_id) {
+      is_settled(after, round_id, round.channel, passages)
+    }
+  }
+}
