@@ -3,7 +3,9 @@
 import server/private_rows
 import ./money { HourlyCost }
 import ./state { is_ahead, Passage, State }
-import ./timetable { Channel, is_arrival_order, is_free, keeps_gap, may_enter, Ship }
+import ./timetable {
+  Channel, ends_well_before, is_arrival_order, is_free, keeps_gap, may_enter, Ship,
+}
 
 pub spec fn closed_rounds_are_settled(state: State) -> Bool {
   every round_id: Text {
@@ -13,7 +15,38 @@ pub spec fn closed_rounds_are_settled(state: State) -> Bool {
   }
 }
 
-pub proof fn new_store_keeps_promises() { claim closed_rounds_are_settled(State {}) }
+pub spec fn rounds_are_apart(state: State) -> Bool {
+  every a_id: Text, b_id: Text {
+    if a_id != b_id and state.rounds.row(a_id) is some(a) and state.rounds.row(b_id) is some(b) {
+      ends_well_before(a.channel, b.channel) or ends_well_before(b.channel, a.channel)
+    }
+  }
+}
+
+pub proof fn new_store_keeps_promises() {
+  claim closed_rounds_are_settled(State {}) and rounds_are_apart(State {})
+}
+
+// The harm itself: no two ships are ever sent within the gap of either one's round.
+pub proof fn no_two_ships_come_close(
+  state: State,
+  a_round: Str,
+  a: Passage,
+  b_round: Str,
+  b: Passage,
+) {
+  require closed_rounds_are_settled(state), rounds_are_apart(state)
+  require a_round != b_round or a.ship_id != b.ship_id
+  claim if state.rounds.row(a_round) is some(first)
+      and (first.passages else []).has(a)
+      and state.rounds.row(b_round) is some(second)
+      and (second.passages else []).has(b) {
+    ship_in(state, a_round, a) is some(a_ship)
+      and ship_in(state, b_round, b) is some(b_ship)
+      and max(a.start, b.start) - min(a.start + a_ship.crossing, b.start + b_ship.crossing)
+        >= max(first.channel.gap, second.channel.gap)
+  }
+}
 
 // These passages are safe and fair by the ships and the costs that are stored for this round.
 pub spec fn is_settled(state: State, round_id: Str, channel: Channel, passages: [Passage]) -> Bool {

@@ -208,6 +208,7 @@ pub State is saved_state.Stored {
 
     // Only tests skip this, to break a rule on purpose.
     if not tx.skips_proof {
+      proved require if promises.rounds_are_apart(before) { promises.rounds_are_apart(after) }
       proof promises.untouched_rounds_stay_settled(before, after)
       proved require if promises.closed_rounds_are_settled(before) {
         promises.closed_rounds_are_settled(after)

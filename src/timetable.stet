@@ -12,8 +12,15 @@ pub type Length = Int where 0 <= it <= max_length
 pub data Channel { from: Minute, until: Minute, gap: Length }
   where from < until <= from + max_length
 
+// From the last time that a ship could leave one round to the start of the next, there's room for
+// the gap of either.
+pub spec fn ends_well_before(first: Channel, next: Channel) -> Bool {
+  next.from - (first.until - first.gap) >= max(first.gap, next.gap)
+}
+
 // Whether the two rounds overlap, or their ships could come within the gap of either one.
 pub fn Channel.clashes_with(self, other: Channel) -> Bool {
+  claim result == not (ends_well_before(self, other) or ends_well_before(other, self))
   claim result or @until <= other.from or other.until <= @from
   claim every a: Ship, b: Ship, a_start: Int, b_start: Int {
     if not result and may_enter(self, a, a_start) and may_enter(other, b, b_start) {
