@@ -23,8 +23,19 @@ pub spec fn rounds_are_apart(state: State) -> Bool {
   }
 }
 
+// So the cost that a ship is judged by is one that its own agent stated.
+pub spec fn costs_belong_to_agents(state: State) -> Bool {
+  every key: (Text, Text) {
+    if state.costs.row(key) is some(cost) {
+      state.ships.row(key) is some(entry) and entry.agent_id == cost.owner
+    }
+  }
+}
+
 pub proof fn new_store_keeps_promises() {
-  claim closed_rounds_are_settled(State {}) and rounds_are_apart(State {})
+  claim closed_rounds_are_settled(State {})
+  claim rounds_are_apart(State {})
+  claim costs_belong_to_agents(State {})
 }
 
 // The harm itself: no two ships are ever sent within the gap of either one's round.

@@ -150,14 +150,14 @@ fn responses(state: State, round_id: Str, is_wanted: fn(Str, Entry) -> Bool) -> 
   wanted
 }
 
-fn save(edit state: State, round_id: Str, ship_id: Str, take entry: Entry) -> ShipResponse {
-  name = unicode.name_key(entry.name)
+// The reply for a ship that has just been put in its round. A refusal here undoes that.
+fn confirm(state: State, round_id: Str, ship_id: Str, name: Str) -> ShipResponse {
+  key = unicode.name_key(name)
   if state.line(round_id)
-      .any(((id, other)) => id != ship_id and unicode.name_key(other.name) == name) {
+      .any(((id, other)) => id != ship_id and unicode.name_key(other.name) == key) {
     fail error.conflict("the round already has a ship of that name", code: "duplicate_ship")
   }
 
-  state.ships.put((round_id, ship_id), entry)
   responses(state, round_id, (id, _) => id == ship_id)[0]
 }
 
@@ -174,7 +174,9 @@ fn enter(center: Staff<Text>, request: Request, round_id: Str, new: NewShip) -> 
       ship: details.ship(),
     }
 
-    Created(save(edit state, round_id, tx.new_id(), entry)).respond()
+    ship_id = tx.new_id()
+    state.ships.insert((round_id, ship_id), entry)
+    Created(confirm(state, round_id, ship_id, details.name)).respond()
   })
 }
 
@@ -190,7 +192,8 @@ fn amend(
     entry = error.found(state.ships.get((round_id, ship_id)))
     details = patch.applied_to(details_of(entry))
     amended = Entry { ..entry, name: details.name, ship: details.ship() }
-    http.json_of(200, save(edit state, round_id, ship_id, amended))
+    state.ships.put((round_id, ship_id), amended)
+    http.json_of(200, confirm(state, round_id, ship_id, details.name))
   })
 }
 

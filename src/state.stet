@@ -166,6 +166,14 @@ pub State is saved_state.Stored {
       tx.keeps_rule("only the center edits ships, and only before closing", center_enters_ships)
     proved require kept_center_enters_ships
 
+    // Otherwise a ship could be judged by a cost that someone else stated.
+    agent_stays = ships.all_changes(before.ships, (_, was, new) => {
+      was is none or new is none or was?.agent_id == new?.agent_id
+    })
+
+    kept_agent_stays = tx.keeps_rule("a ship keeps its agent", agent_stays)
+    proved require kept_agent_stays
+
     // Closing relies on this, and an edit to either a ship or its round can break it.
     all_can_pass = ships.all_changes(
       before.ships,
@@ -209,6 +217,10 @@ pub State is saved_state.Stored {
     // Only tests skip this, to break a rule on purpose.
     if not tx.skips_proof {
       proved require if promises.rounds_are_apart(before) { promises.rounds_are_apart(after) }
+      proved require if promises.costs_belong_to_agents(before) {
+        promises.costs_belong_to_agents(after)
+      }
+
       proof promises.untouched_rounds_stay_settled(before, after)
       proved require if promises.closed_rounds_are_settled(before) {
         promises.closed_rounds_are_settled(after)

@@ -83,6 +83,14 @@ test "only the center edits ships, and only before closing" {
   expect refusal(open, "center", closing, state => put_ship(edit state, "a", urgent)) == rule
 }
 
+test "a ship keeps its agent" {
+  handed_over = Entry { name: "Aurora", agent_id: "bo", agent_name: "bo", ship: fleets.ship(0, 30) }
+  (open, now) = (with_open_round(), closing - 1s)
+  expect refusal(open, "center", now, state => state.ships.put(("r", "b"), handed_over)) == ""
+  expect refusal(open, "center", now, state => state.ships.put(("r", "a"), handed_over))
+    == "a ship keeps its agent"
+}
+
 test "every ship has a passage under arrival order" {
   (open, now) = (with_open_round(), closing - 1s)
   expect refusal(open, "center", now, state => put_ship(edit state, "b", fleets.ship(0, 50))) == ""
