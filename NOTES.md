@@ -40,8 +40,10 @@
   Odd cents of a saving go to the ships that were first in line.
 - The result needn't be the cheapest possible. In a round of over 100 ships or so, the search may
   also reach its limit of work and stop early. Rules 1 to 6 hold all the same.
-- The center sees times and amounts after closing, but no costs. An agent sees only their own ships.
-  In a small round, the amounts can let either work out another ship's cost.
+- Before closing, no reply to anyone else depends on a cost, or on whether one was stated. After
+  closing, a reply depends on it only through the times and amounts that the caller may see, which
+  are every ship's for the center, and their own ships' for an agent. In a small round, those can
+  let either work out another ship's cost.
 - A cost stays when the center amends its ship, and is deleted with the ship or the round.
 - If the server is down at `closes_at`, the round closes when it's back, with the costs that were
   stated in time, even if some passage times have gone by.

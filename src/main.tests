@@ -2,8 +2,8 @@
 import tasks
 import server/access_test { Customer }
 import server/request_search
-import server/scenarios { anonymous, kill, power_loss, start, wait }
-import server/two_worlds
+import server/scenarios { TestClient, anonymous, kill, power_loss, start, wait }
+import server/two_worlds { Worlds }
 import ./scenes {
   Port, as_emergency, at, center_settings, log_in, new_round, new_ship, on_tides, open_port,
   open_round, sign_up, state_cost,
@@ -419,6 +419,70 @@ test "nobody else can tell whether Ann has stated a cost" {
       outsiders: [port.center, port.bo, anonymous()],
       () => state_cost(port.ann, ship, 500),
     )
+  })
+}
+
+// Ann's ship is an hour ahead of Bo's, and an hour costs him $900. Her cost is the first of these
+// in one world, and the second in the other. Returns her ship's path.
+fn hide_cost(edit worlds: Worlds, port: Port, costs: (Int, Int), outsiders: [TestClient]) -> Text {
+  (aurora, _) = enter_pair(port)
+  _ = worlds.secretly_either(
+    owner: port.ann,
+    outsiders,
+    () => state_cost(port.ann, aurora, costs.0),
+    () => state_cost(port.ann, aurora, costs.1),
+  )
+
+  aurora
+}
+
+// two_worlds only makes up writes that could work, and after closing none of these can.
+fn try_closed_writes(client: TestClient, round: Str, ship: Str) {
+  for reply in [
+    client.post("{round}/close", ""),
+    client.patch(ship, `{"passage_minutes":40}`),
+    client.delete("{ship}/cost"),
+    client.delete(ship),
+    client.delete(round),
+  ] {
+    expect reply.status() is 403 | 404 | 409
+  }
+}
+
+test "before closing, nobody can tell a cost that would trade places from one that wouldn't" {
+  two_worlds.run(
+    with_server,
+    worlds => {
+      port = open_port()
+      _ = hide_cost(edit worlds, port, (100_00, 2_000_00), [port.center, port.bo, anonymous()])
+    },
+    except: ["POST /rounds/:round_id/close"],
+  )
+}
+
+// In the first pair both costs keep Ann's place. In the second both sell it, and the odd cent makes
+// the price the same.
+test "after closing, nobody can tell two costs apart that gave the same times and amounts" {
+  set_time_limit(5m)
+  costs = each((950_00, 2_000_00), (99_99, 100_00))
+  two_worlds.run(with_server, worlds => {
+    port = open_port()
+    aurora = hide_cost(edit worlds, port, costs, [port.center, port.bo, anonymous()])
+    wait(121m)
+    kept: List<Text> = ["Aurora 12:00 0", "Borealis 13:00 0"]
+    expect port.outcome_seen_by(port.center) == if costs.0 == 99_99 { pair_outcome } else { kept }
+    for client in [port.center, port.bo] { try_closed_writes(client, port.round, aurora) }
+  })
+}
+
+test "after closing, an agent whose ship had no part in an exchange can't tell that it was made" {
+  two_worlds.run(with_server, worlds => {
+    (port, cy) = (open_port(), sign_up("cy"))
+    _ = state_cost(cy, port.enter("Corvus", "cy", "10:45"), 50_00)
+    aurora = hide_cost(edit worlds, port, (100_00, 2_000_00), [cy, anonymous()])
+    wait(121m)
+    expect port.outcome_seen_by(cy) == ["Corvus 14:00 0"]
+    try_closed_writes(cy, port.round, aurora)
   })
 }
 
