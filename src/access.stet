@@ -2,8 +2,6 @@
 // ships and costs.
 import error
 import server/http { SignedIn }
-import server/private_rows { Private }
-import ./money { HourlyCost }
 import ./state { center_role, Entry, State }
 
 pub fn may_see(caller: SignedIn<Text>, entry: Entry) -> Bool {
@@ -14,10 +12,4 @@ pub fn may_see(caller: SignedIn<Text>, entry: Entry) -> Bool {
 pub fn require_agent(state: State, user_id: Str, round_id: Str, ship_id: Str) {
   entry = error.found(state.ships.get((round_id, ship_id)))
   if entry.agent_id != user_id { fail error.not_found() }
-}
-
-pub fn read_cost(caller: SignedIn<Text>, stored: Private<HourlyCost>) -> HourlyCost? {
-  claim if result is not none { stored.owner == caller.id }
-
-  stored.read(private_rows.read_as(caller.id))
 }

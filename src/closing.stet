@@ -1,12 +1,11 @@
 // Closing a round, which fixes every ship's passage and payment in one change.
 import server/http
 import server/jobs
-import server/private_rows
 import server/saved_state { Tx }
 import ./exchanges
 import ./money { HourlyCost }
 import ./promises
-import ./state { database, Entry, Passage, State }
+import ./state { database, Entry, Passage, Round, State }
 import ./timetable { Channel, is_arrival_order, is_safe, Ship }
 
 pub fn add_job(edit router: http.Router<Text>) {
@@ -26,11 +25,18 @@ pub fn close(edit state: State, edit tx: Tx, round_id: Str) {
     and round.passages is some(passages)
     and promises.is_settled(state, round_id, round.channel, passages)
 
+  // The passages are all that's saved of the costs that this reads.
+  claim state.rounds.differs_only_at(old state.rounds, round_id)
+    and identical(state.ships, old state.ships)
+  claim (old state).rounds.row(round_id) is some(was)
+    and state.rounds.row(round_id) is some(now)
+    and now == Round { ..was, passages: now.passages }
+
   var round = state.rounds.get(round_id) else panic("only a stored round is closed")
   line = state.line(round_id)
   ids = line.map(((id, _)) => id)
   ships = line.map(((_, entry)) => entry.ship)
-  passages = passages_for(round.channel, ids, ships, unseal(state, round_id, ids)) catch _ {
+  passages = passages_for(round.channel, ids, ships, state.unseal(round_id, ids)) catch _ {
     panic("the store's rules keep a passage for every ship")
   }
 
@@ -38,17 +44,6 @@ pub fn close(edit state: State, edit tx: Tx, round_id: Str) {
   round.passages = passages
   state.rounds.put(round_id, round)
   tx.allow_when_full()
-}
-
-// Keep this private, so that no route can show a cost or try one out before closing.
-fn unseal(state: State, round_id: Str, ship_ids: [Text]) -> List<HourlyCost?> {
-  claim result.size == ship_ids.size
-  claim every i, id in ship_ids { result[i] == promises.stated_cost(state, round_id, id) }
-
-  ship_ids.map(id => {
-    stored = try state.costs.get((round_id, id))
-    try stored.read(private_rows.read_as(stored.owner))
-  })
 }
 
 // The rows that are saved, with the spec's promises stated of them.

@@ -1,9 +1,7 @@
 // The routes by which an agent states a ship's sealed cost. Nobody else can use them, not even the
 // center, and no other reply has a cost in it.
-import error
 import json { Json }
 import server/http { Request, Response, SignedIn }
-import server/private_rows { Private }
 import server/verbs { Verbs }
 import ./access
 import ./money { HourlyCost }
@@ -30,7 +28,7 @@ fn set(
   database.write(request, caller, (state, tx) => {
     access.require_agent(state, tx.user_id, round_id, ship_id)
     _ = state.open_round(round_id, tx.now)
-    state.costs.put((round_id, ship_id), Private(tx.user_id, new.cents_per_hour))
+    state.put_cost(round_id, ship_id, tx.user_id, new.cents_per_hour)
     http.empty(204)
   })
 }
@@ -39,7 +37,7 @@ fn retract(caller: SignedIn<Text>, request: Request, round_id: Str, ship_id: Str
   database.write(request, caller, (state, tx) => {
     access.require_agent(state, tx.user_id, round_id, ship_id)
     _ = state.open_round(round_id, tx.now)
-    state.costs.remove((round_id, ship_id))
+    state.remove_cost(round_id, ship_id)
     http.empty(204)
   })
 }
@@ -47,7 +45,6 @@ fn retract(caller: SignedIn<Text>, request: Request, round_id: Str, ship_id: Str
 fn show(caller: SignedIn<Text>, request: Request, round_id: Str, ship_id: Str) -> CostResponse {
   database.read(request, state => {
     access.require_agent(state, caller.id, round_id, ship_id)
-    stored = state.costs.get((round_id, ship_id)) else return CostResponse { cents_per_hour: none }
-    CostResponse { cents_per_hour: error.found(access.read_cost(caller, stored)) }
+    CostResponse { cents_per_hour: state.own_cost(caller, round_id, ship_id) }
   })
 }

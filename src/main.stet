@@ -10,16 +10,19 @@ import server/http
 import server/members
 import server/private_rows
 import server/saved_state
-import ./access
 import ./accounts
 import ./closing
 import ./costs
 import ./rounds
 import ./ships
-import ./state { center_role, database }
+import ./state { center_role, database, State }
 
 // A stored cost is only unsealed for the agent who stated it, and to close its round.
-claim never uses private_rows.read_as except [access.read_cost, closing.unseal]
+claim never uses private_rows.read_as except [State.own_cost, State.unseal]
+claim never uses State.unseal except [closing.close]
+
+// No other route may close a copy of a round, to see how it would come out.
+claim never uses closing.close except [closing.close_if_due, rounds.close_early]
 
 fn add_routes(edit router: http.Router<Text>) {
   accounts.add_routes(edit router)

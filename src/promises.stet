@@ -1,6 +1,5 @@
 // The spec's promises, stated of the stored rows. `State.rules` has every route and job prove that
 // it keeps them true. None of this runs.
-import server/private_rows
 import ./money { HourlyCost }
 import ./state { is_ahead, Passage, State }
 import ./timetable {
@@ -25,17 +24,12 @@ pub spec fn rounds_are_apart(state: State) -> Bool {
 
 // So the cost that a ship is judged by is one that its own agent stated.
 pub spec fn costs_belong_to_agents(state: State) -> Bool {
-  every key: (Text, Text) {
-    if state.costs.row(key) is some(cost) {
-      state.ships.row(key) is some(entry) and entry.agent_id == cost.owner
+  every round_id: Text, ship_id: Text {
+    if state.stated_cost(round_id, ship_id) is not none {
+      state.ships.row((round_id, ship_id)) is some(entry)
+        and state.is_cost_of(entry.agent_id, round_id, ship_id)
     }
   }
-}
-
-pub proof fn new_store_keeps_promises() {
-  claim closed_rounds_are_settled(State {})
-  claim rounds_are_apart(State {})
-  claim costs_belong_to_agents(State {})
 }
 
 // The harm itself: no two ships are ever sent within the gap of either one's round.
@@ -67,7 +61,7 @@ pub spec fn is_settled(state: State, round_id: Str, channel: Channel, passages: 
     and passages.map(passage => passage.payment).sum() == 0
     and every i, passage in passages {
       ship_in(state, round_id, passage) is some(ship)
-        and is_fair(ship, stated_cost(state, round_id, passage.ship_id), passage)
+        and is_fair(ship, state.stated_cost(round_id, passage.ship_id), passage)
         and may_enter(channel, ship, passage.start)
         and every j in 0..i {
           ship_in(state, round_id, passages[j]) is some(other)
@@ -137,12 +131,6 @@ pub spec fn is_fair(ship: Ship, cost: HourlyCost?, passage: Passage) -> Bool {
   }
 }
 
-pub spec fn stated_cost(state: State, round_id: Str, ship_id: Str) -> HourlyCost? {
-  stored = state.costs.row((round_id, ship_id)) else return none
-  cost = stored.read(private_rows.read_as(stored.owner)) else return none
-  cost
-}
-
 // What `arrival_order` claims of a list of ships is what's promised of the stored ones.
 pub proof fn baselines_are_true(
   state: State,
@@ -170,7 +158,7 @@ pub spec fn has_same_ships(before: State, after: State, round_id: Str) -> Bool {
   every ship_id: Text {
     key = (round_id, ship_id)
     after.ships.row(key) == before.ships.row(key)
-      and stated_cost(after, round_id, ship_id) == stated_cost(before, round_id, ship_id)
+      and after.stated_cost(round_id, ship_id) == before.stated_cost(round_id, ship_id)
   }
 }
 

@@ -1,5 +1,8 @@
 // The stored data, and the rules that it follows.
+part sealed
+
 import error
+import server/http { SignedIn }
 import server/private_rows { Private }
 import server/saved_state { Tx }
 import server/store
@@ -43,8 +46,8 @@ pub const max_ships = 200
 
 pub type State {
   pub rounds: store.Table<Text, Round, store.InMemory, RoundIndexes> = store.Table(),
-  pub ships: store.Table<(Text, Text), Entry> = store.Table(),                // by round and ship
-  pub costs: store.Table<(Text, Text), Private<HourlyCost>> = store.Table(),  // by the ship's key
+  pub ships: store.Table<(Text, Text), Entry> = store.Table(),            // by round and ship
+  costs: store.Table<(Text, Text), Private<HourlyCost>> = store.Table(),  // by the ship's key
 }
 
 pub State is store.Tables
@@ -110,6 +113,13 @@ fn State.has_time_for_all(self, round_id: Str) -> Bool {
   round = @rounds.get(round_id) else return ships.is_empty()
   _ = timetable.arrival_order(round.channel, ships) catch _ { return false }
   true
+}
+
+// The end of `State.rules` has every change keep these true.
+pub proof fn new_store_keeps_promises() {
+  claim promises.rounds_are_apart(State {})
+  claim promises.costs_belong_to_agents(State {})
+  claim promises.closed_rounds_are_settled(State {})
 }
 
 pub const database = saved_state.Database<State>.new()
