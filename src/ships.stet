@@ -83,10 +83,15 @@ data PassageResponse {
   compensation_cents: Int,
 }
 
+spec fn PassageResponse.shows(self, ship: Ship, passage: Passage) -> Bool {
+  @enters_at.seconds() == 60 * passage.start
+    and @leaves_at.seconds() == 60 * (passage.start + ship.crossing)
+    and @compensation_cents - @charge_cents == passage.payment
+    and min(@compensation_cents, @charge_cents) == 0
+}
+
 fn passage_response(ship: Ship, passage: Passage) -> PassageResponse {
-  claim result.enters_at.seconds() == 60 * passage.start
-  claim result.compensation_cents - result.charge_cents == passage.payment
-  claim min(result.compensation_cents, result.charge_cents) == 0
+  claim result.shows(ship, passage)
 
   PassageResponse {
     enters_at: minutes.to_moment(passage.start),
@@ -106,14 +111,25 @@ data ShipResponse {
 
 ShipResponse is Json { writes_null = true }
 
-fn response_for(id: Str, entry: Entry, baseline: Minute, passage: Passage?) -> ShipResponse {
+// A ship with its time under arrival order and, once its round has closed, its passage.
+data Placed { id: Text, entry: Entry, baseline: Minute, passage: Passage? }
+
+fn Placed.response(self) -> ShipResponse {
   ShipResponse {
-    id,
-    agent: entry.agent_name,
-    details: format.Flat(details_of(entry)),
-    arrival_order_enters_at: minutes.to_moment(baseline),
-    passage: passage.map(each => passage_response(entry.ship, each)),
+    id: @id,
+    agent: @entry.agent_name,
+    details: format.Flat(details_of(@entry)),
+    arrival_order_enters_at: minutes.to_moment(@baseline),
+    passage: @passage.map(passage => passage_response(@entry.ship, passage)),
   }
+}
+
+// The reply has this stored passage, and the baseline that it's judged against.
+spec fn ShipResponse.shows(self, ship: Ship, passage: Passage) -> Bool {
+  @id == passage.ship_id
+    and @arrival_order_enters_at.seconds() == 60 * passage.baseline
+    and @passage is some(shown)
+    and shown.shows(ship, passage)
 }
 
 // If a ship has no passage, this names it in a 409, which undoes the edit that stranded it.
@@ -128,26 +144,24 @@ fn arrival_order(round: Round, line: [(Text, Entry)]) -> List<Minute> {
 }
 
 // An open round's ships are in arrival order, and a closed round's in order of passage.
-fn responses(state: State, round_id: Str, is_wanted: fn(Str, Entry) -> Bool) -> List<ShipResponse> {
+fn placed_ships(state: State, round_id: Str) -> List<Placed> {
   round = error.found(state.rounds.get(round_id))
-  var wanted = List<ShipResponse>()
   if round.passages is some(passages) {
-    for passage in passages.sorted_by(each => each.start) {
+    return passages.sorted_by(passage => passage.start).map(passage => {
       id = passage.ship_id
       entry = state.ships.get((round_id, id)) else panic("a closed round keeps its ships")
-      if is_wanted(id, entry) {
-        wanted.push(response_for(id, entry, passage.baseline, passage))
-      }
-    }
-  } else {
-    line = state.line(round_id)
-    starts = arrival_order(round, line)
-    for i, (id, entry) in line {
-      if is_wanted(id, entry) { wanted.push(response_for(id, entry, starts[i], none)) }
-    }
+      Placed { id, entry, baseline: passage.baseline, passage }
+    })
   }
 
-  wanted
+  line = state.line(round_id)
+  starts = arrival_order(round, line)
+  List.filled_by(line.size, i => Placed {
+    id: line[i].0,
+    entry: line[i].1,
+    baseline: starts[i],
+    passage: none,
+  })
 }
 
 // The reply for a ship that has just been put in its round. A refusal here undoes that.
@@ -158,7 +172,9 @@ fn confirm(state: State, round_id: Str, ship_id: Str, name: Str) -> ShipResponse
     fail error.conflict("the round already has a ship of that name", code: "duplicate_ship")
   }
 
-  responses(state, round_id, (id, _) => id == ship_id)[0]
+  ships = placed_ships(state, round_id)
+  placed = ships.first_where(each => each.id == ship_id) else panic("the ship has just been put")
+  placed.response()
 }
 
 fn enter(center: Staff<Text>, request: Request, round_id: Str, new: NewShip) -> Response {
@@ -213,16 +229,55 @@ fn withdraw(center: Staff<Text>, request: Request, round_id: Str, ship_id: Str) 
 data ShipsResponse is Json { ships: List<ShipResponse> }
 
 fn list(caller: SignedIn<Text>, request: Request, round_id: Str) -> ShipsResponse {
-  database.read(request, state => {
-    ShipsResponse { ships: responses(state, round_id, (_, entry) => access.may_see(caller, entry)) }
-  })
+  database.read(request, state => ShipsResponse { ships: ships_for(state, caller, round_id) })
+}
+
+fn show(caller: SignedIn<Text>, request: Request, round_id: Str, ship_id: Str) -> ShipResponse {
+  database.read(request, state => ship_for(state, caller, round_id, ship_id))
+}
+
+fn ships_for(state: State, caller: SignedIn<Text>, round_id: Str) -> List<ShipResponse> {
+  claim if succeeds {
+    every shown in result { is_true_for(state, caller, round_id, shown) }
+  }
+
+  // After closing, every agent gets each of their passages.
+  claim if state.rounds.row(round_id)?.passages is some(passages) {
+    succeeds and every passage in passages {
+      if state.ships.row((round_id, passage.ship_id)) is some(entry)
+          and entry.agent_id == caller.id {
+        any shown in result { shown.id == passage.ship_id }
+      }
+    }
+  }
+
+  placed_ships(state, round_id)
+    .filter(each => access.may_see(caller, each.entry))
+    .map(each => each.response())
 }
 
 // Another agent's ship gets 404, as if it didn't exist.
-fn show(caller: SignedIn<Text>, request: Request, round_id: Str, ship_id: Str) -> ShipResponse {
-  database.read(request, state => {
-    found =
-      responses(state, round_id, (id, entry) => id == ship_id and access.may_see(caller, entry))
-    error.found(found.first())
-  })
+fn ship_for(state: State, caller: SignedIn<Text>, round_id: Str, ship_id: Str) -> ShipResponse {
+  claim if succeeds {
+    result.id == ship_id and is_true_for(state, caller, round_id, result)
+  }
+
+  ships = placed_ships(state, round_id)
+  placed = error.found(ships.first_where(each => each.id == ship_id))
+  if not access.may_see(caller, placed.entry) { fail error.not_found() }
+  placed.response()
+}
+
+// The caller is the center or the ship's agent, and is shown what's stored. This doesn't call
+// `may_see`, or a mistake there would change the claims too.
+spec fn is_true_for(
+  state: State,
+  caller: SignedIn<Text>,
+  round_id: Str,
+  shown: ShipResponse,
+) -> Bool {
+  entry = state.ships.row((round_id, shown.id)) else return false
+  if caller.role < center_role and caller.id != entry.agent_id { return false }
+  passages = state.rounds.row(round_id)?.passages else return shown.passage is none
+  any passage in passages { shown.shows(entry.ship, passage) }
 }
