@@ -49,6 +49,14 @@ fn response_for(id: Str, round: Round) -> RoundResponse {
 }
 
 fn NewRound.to_round(self, now: Moment) -> Round {
+  claim if succeeds {
+    60 * result.channel.from == @starts_at.seconds()
+      and 60 * result.channel.until == @ends_at.seconds()
+      and result.channel.gap == @gap_minutes
+      and result.closes_at == @closes_at
+      and result.is_open(now)
+  }
+
   (from, until) = (minutes.from_moment(@starts_at), minutes.from_moment(@ends_at))
   error.check(now < @closes_at, "closes_at must be in the future")
   error.check(@closes_at <= @starts_at, "closes_at can't be after starts_at")

@@ -34,7 +34,23 @@ data Details is Json {
 
 data NewShip is Json { agent: Text, details: format.Flat<Details> }
 
+// The ship is just as the center described it.
+spec fn Details.describes(self, ship: Ship) -> Bool {
+  if @arrives_at.seconds() != 60 * ship.arrives
+      or @passage_minutes != ship.crossing
+      or @is_emergency != ship.is_emergency {
+    return false
+  }
+
+  windows = @tide_windows else return ship.tides is none
+  ship.tides is some(tides) and tides.size == windows.size and every i, tide in tides {
+    windows[i].from.seconds() == 60 * tide.from and windows[i].until.seconds() == 60 * tide.until
+  }
+}
+
 fn Details.ship(self) -> Ship {
+  claim if succeeds { @describes(result) }
+
   tides = @tide_windows.map(windows => windows.map(window => {
     Window { from: minutes.from_moment(window.from), until: minutes.from_moment(window.until) }
   }))
@@ -62,6 +78,8 @@ fn are_in_order(windows: [Window]) -> Bool {
 }
 
 fn details_of(entry: Entry) -> Details {
+  claim result.describes(entry.ship)
+
   tide_windows = entry.ship.tides.map(tides => tides.map(tide => {
     TideWindow { from: minutes.to_moment(tide.from), until: minutes.to_moment(tide.until) }
   }))
