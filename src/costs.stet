@@ -5,7 +5,7 @@ import server/http { Request, Response, SignedIn }
 import server/verbs { Verbs }
 import ./access
 import ./money { HourlyCost }
-import ./state { database }
+import ./state { database, State }
 
 pub fn add_routes(edit router: http.Router<Text>) {
   router.write("PUT /rounds/:round_id/ships/:ship_id/cost", set)
@@ -15,7 +15,7 @@ pub fn add_routes(edit router: http.Router<Text>) {
 
 data NewCost is Json { cents_per_hour: HourlyCost }
 
-data CostResponse { cents_per_hour: Int? }
+pub data CostResponse { cents_per_hour: Int? }
 CostResponse is Json { writes_null = true }
 
 fn set(
@@ -43,8 +43,10 @@ fn retract(caller: SignedIn<Text>, request: Request, round_id: Str, ship_id: Str
 }
 
 fn show(caller: SignedIn<Text>, request: Request, round_id: Str, ship_id: Str) -> CostResponse {
-  database.read(request, state => {
-    access.require_agent(state, caller.id, round_id, ship_id)
-    CostResponse { cents_per_hour: state.own_cost(caller, round_id, ship_id) }
-  })
+  database.read(request, state => cost_for(state, caller, round_id, ship_id))
+}
+
+pub fn cost_for(state: State, caller: SignedIn<Text>, round_id: Str, ship_id: Str) -> CostResponse {
+  access.require_agent(state, caller.id, round_id, ship_id)
+  CostResponse { cents_per_hour: state.own_cost(caller, round_id, ship_id) }
 }

@@ -13,6 +13,7 @@ import server/saved_state
 import ./accounts
 import ./closing
 import ./costs
+import ./privacy
 import ./rounds
 import ./ships
 import ./state { center_role, database, State }

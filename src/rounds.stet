@@ -5,7 +5,7 @@ import server/http { Created, Reply, Request, Response, SignedIn, Staff }
 import server/verbs { Verbs }
 import ./closing
 import ./minutes { WholeMinute }
-import ./state { database, Round }
+import ./state { database, Round, State }
 import ./timetable { Channel, Length, max_length }
 
 pub fn add_routes(edit router: http.Router<Text>) {
@@ -28,7 +28,7 @@ data NewRound is Json {
   gap_minutes: Length,
 }
 
-data RoundResponse is Json {
+pub data RoundResponse is Json {
   id: Text,
   closes_at: Moment,
   starts_at: Moment,
@@ -91,25 +91,31 @@ fn close_early(center: Staff<Text>, request: Request, round_id: Str) -> Response
   database.write(request, center, (state, tx) => {
     _ = state.open_round(round_id, tx.now)
     closing.close(edit state, edit tx, round_id)
-    http.json_of(200, response_for(round_id, error.found(state.rounds.get(round_id))))
+    http.json_of(200, round_for(state, round_id))
   })
 }
 
 type PageSize = Int where 1 <= it <= 200
-data Wanted is http.Query { from: Text = "", limit: PageSize = 50 }
+pub data Wanted is http.Query { from: Text = "", limit: PageSize = 50 }
 
-data RoundsResponse { rounds: List<RoundResponse>, next: Text? }
+pub data RoundsResponse { rounds: List<RoundResponse>, next: Text? }
 RoundsResponse is Json { writes_null = true }
 
-// The round that starts last comes first.
 fn list(_: SignedIn<Text>, request: Request, wanted: Wanted) -> RoundsResponse {
-  database.read(request, state => {
-    rounds = state.rounds.all_by(it => it.start).reversed()
-    page = rounds.page(wanted.from, wanted.limit, (id, round) => response_for(id, round))
-    RoundsResponse { rounds: page.items, next: page.next }
-  })
+  database.read(request, state => page_of(state, wanted))
 }
 
 fn show(_: SignedIn<Text>, request: Request, round_id: Str) -> RoundResponse {
-  database.read(request, state => response_for(round_id, error.found(state.rounds.get(round_id))))
+  database.read(request, state => round_for(state, round_id))
+}
+
+// The round that starts last comes first.
+pub fn page_of(state: State, wanted: Wanted) -> RoundsResponse {
+  rounds = state.rounds.all_by(it => it.start).reversed()
+  page = rounds.page(wanted.from, wanted.limit, (id, round) => response_for(id, round))
+  RoundsResponse { rounds: page.items, next: page.next }
+}
+
+pub fn round_for(state: State, round_id: Str) -> RoundResponse {
+  response_for(round_id, error.found(state.rounds.get(round_id)))
 }

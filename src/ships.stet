@@ -119,7 +119,7 @@ fn passage_response(ship: Ship, passage: Passage) -> PassageResponse {
   }
 }
 
-data ShipResponse {
+pub data ShipResponse {
   id: Text,
   agent: Text,
   details: format.Flat<Details>,
@@ -254,7 +254,7 @@ fn show(caller: SignedIn<Text>, request: Request, round_id: Str, ship_id: Str) -
   database.read(request, state => ship_for(state, caller, round_id, ship_id))
 }
 
-fn ships_for(state: State, caller: SignedIn<Text>, round_id: Str) -> List<ShipResponse> {
+pub fn ships_for(state: State, caller: SignedIn<Text>, round_id: Str) -> List<ShipResponse> {
   claim if succeeds {
     every shown in result { is_true_for(state, caller, round_id, shown) }
   }
@@ -275,7 +275,7 @@ fn ships_for(state: State, caller: SignedIn<Text>, round_id: Str) -> List<ShipRe
 }
 
 // Another agent's ship gets 404, as if it didn't exist.
-fn ship_for(state: State, caller: SignedIn<Text>, round_id: Str, ship_id: Str) -> ShipResponse {
+pub fn ship_for(state: State, caller: SignedIn<Text>, round_id: Str, ship_id: Str) -> ShipResponse {
   claim if succeeds {
     result.id == ship_id and is_true_for(state, caller, round_id, result)
   }
