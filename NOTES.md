@@ -1,10 +1,11 @@
 # Notes
 
 ## Open questions
-- **Which gap counts between two rounds?** Here it's the longer of the two. A round's last gap ends
-  by its `ends_at`, so the next may begin right then, unless its gap is longer. Then it has to begin
-  later by the difference, and whichever of the two is opened second is refused if it doesn't. Rounds
-  that were opened before this rule keep their times, and only the earlier one's gap between them.
+- **Which gap counts between two rounds?** Here it's the longer of the two, which is the safer
+  reading. A round's last gap ends by its `ends_at`, so the next may begin right then, unless its own
+  gap is longer. Then it has to begin later by the difference, or the second of the two to be opened
+  gets a 409. Rounds that were opened before this rule still close as they are, so between two of
+  those only the earlier one's gap is sure to be kept.
 - **Is a ship owed anything for waiting behind an emergency?** Here it isn't. "Arrival order" means
   emergencies first and then the rest as they arrived, and only moves away from that are paid for.
 - **What if a ship fits no tide window?** Every agent has to get a passage time, so the center's

@@ -62,29 +62,58 @@ names the `ship` that would be left without a time. A write may carry an `idempo
 
 ## What's proved
 
-Of the passages that closing works out, for any ships and costs:
-- By its stated cost, no ship is worse off than under arrival order. None is charged unless it goes
-  earlier.
+**Of every closed round in the store,** by its stored ships and costs, whichever route or job saved
+it (src/promises.stet):
+- Each ship has just one passage, and the round, its ships and their costs never change again.
+- By the cost that its own agent stated, no ship is worse off than under arrival order. None is
+  charged unless it goes earlier.
+- Arrival order puts emergencies first, the rest as they arrived and ties by id, and gives each ship
+  the first safe time that those ahead of it leave.
 - Each ship passes after it has arrived, inside the round and one of its tide windows, and at least
-  the safe gap from every other ship in the round.
+  the safe gap from every other ship. Between two rounds, that's the longer of their gaps.
 - An emergency, or a ship with no stated cost, keeps its arrival-order time, and neither pays nor is
   paid.
 - Charges and compensation add up to exactly zero.
 
-The search only proposes exchanges. Each is checked as it's proposed, and dropped if it's unsafe or
-saves nothing, and it's that check and the payments that are proved. Also proved:
-- Arrival order puts emergencies first and the rest as they arrived, and gives each ship the first
-  safe time that those ahead of it leave.
-- The ships in one exchange get equal shares of its saving, to within a cent.
-- No route lets anyone but the center change a ship or its emergency priority, or anyone but its
-  agent state or change its cost. None does either after closing, or changes a closed round.
-- A stored cost is unsealed only for the account that stated it, and by the code that closes a round.
+These proofs start from an empty store, and show that each change keeps them true. They don't look
+back at rounds that an earlier release saved (NOTES.md), or say that a round ever closes.
 
-**Checked on every write:** rounds don't overlap, every ship has a passage under arrival order, and a
-closed round has one passage for each ship, whose payments balance.
+**Of exchanges** (src/deal.stet): the search only proposes them. One is made if and only if it's safe,
+moves only ships that trade their time, and saves a cent. The ships that it moves are paid for their
+delay or charged for their gain, and get equal shares of the saving, to within a cent. The others get
+nothing from it.
 
-**Only tested:** that the search finds the savings (against a plain model, and the known best order
-where every ship is waiting and there are no tides), that a ship is refused only if it really has no
-time, that the right ships and costs go into closing and its results into replies, who sees which
-ships, that no reply gives a cost away before closing, and closing on time through races and crashes.
+**Of who may change what** (src/state.stet): no route lets anyone but the center change a ship or its
+emergency priority, or anyone but its agent state or change its cost. None does either from the
+deadline on, or gives a ship to another agent.
+
+**Of sealed costs:**
+- Stating, changing or removing a cost makes no difference to any GET's reply or refusal, for anyone
+  but the ship's agent. That's so in a closed round too, whose saved times and amounts are all that
+  a reply can tell of it. This covers the five GETs that src/privacy.stet lists, and not timing.
+- The compiler checks the rest, for writes and later routes too. The table is private to
+  src/state.stet and its part src/sealed.stet, which unseals a cost only for its owner and for
+  closing. Only the deadline's job and the center's route may close a round.
+
+**Of replies** (src/ships.stet): a GET shows a ship only to the center and its agent. After closing it
+has the stored times and amount, and an agent's list has each of their ships. A ship's times, tides
+and priority, and a round's times and gap, are converted from a request without change.
+
+All of this trusts the libraries that store rows, sign callers in and read and write JSON. The proofs
+of replies are about the functions that build them, and stop short of the handlers that call those.
+
+**Checked on every write, and not proved:** every ship has a passage under arrival order, whether the
+ship or its round changes, and a round has at most 200 ships. Closing relies on both.
+
+**Only tested:**
+- That the search finds the savings, against a plain model, and the known best order where every
+  ship is waiting and there are no tides.
+- That valid requests are accepted, and that a ship is refused only if it really has no time.
+- That each handler passes on its real caller and inputs, such as the cost that was sent, and that
+  ids rise in the order that ships are entered.
+- The times that an open round shows, and the replies to writes.
+- That the whole server keeps a cost secret. Two worlds differ only in one cost, and others try
+  every route: before closing, with an exchange to come in one of them, and after it.
+- That a round closes on time, through races and crashes.
+
 test/run.stet runs rounds of the largest size through the built server.
