@@ -2,9 +2,7 @@
 // it keeps them true. None of this runs.
 import ./money { HourlyCost }
 import ./state { is_ahead, Passage, State }
-import ./timetable {
-  Channel, ends_well_before, is_arrival_order, is_free, keeps_gap, may_enter, Ship,
-}
+import ./timetable { Channel, ends_well_before, is_arrival_order, keeps_gap, may_enter, Ship }
 
 pub spec fn closed_rounds_are_settled(state: State) -> Bool {
   every round_id: Text {
@@ -142,15 +140,6 @@ pub proof fn baselines_are_true(
   require is_arrival_order(channel, line, passages.map(passage => passage.baseline))
   require every i, passage in passages { ship_in(state, round_id, passage) == some(line[i]) }
   claim has_true_baselines(state, round_id, channel, passages)
-
-  baselines = passages.map(passage => passage.baseline)
-  prove every i in 0..line.size {
-    every time: Int {
-      if fits_in_line(state, round_id, channel, passages, i, time) {
-        is_free(channel, line, baselines[..i], line[i], time)
-      }
-    }
-  }
 }
 
 // The change left this round's ships, and their costs, as they were.
