@@ -338,6 +338,21 @@ test "rounds whose deadline passed while the server was down close when it's bac
   })
 }
 
+// It's back at 12:30, too late for Aurora's time to be of use to anyone.
+test "a round that closes after it has begun trades only the times that are still to come" {
+  with_server(() => {
+    port = open_port()
+    _ = enter_pair(port)
+    _ = state_cost(port.ann, port.enter("Corvus", "ann", "10:45"), 2_000_00)
+    kill()
+    wait(210m)
+    start([])
+    wait(1s)
+    expect port.outcome_seen_by(port.center)
+      == ["Aurora 12:00 0", "Corvus 13:00 -145000", "Borealis 14:00 145000"]
+  })
+}
+
 // With `only: []` there are no faults, and just the order of the server's tasks changes.
 test "a cost that races with closing counts if and only if it was accepted" {
   with_server(() => {
