@@ -158,6 +158,19 @@ pub State is saved_state.Stored {
 
     tx.guard_rule("each ship gets one passage, and the payments balance", settled_in_full)
 
+    // However late a round closes, nobody is sent to a minute that's over, or paid to give one up.
+    past_is_not_traded = rounds.all_changes(before.rounds, (_, _, new) => {
+      passages = new?.passages else return true
+      passages.all(passage => {
+        tx.now.seconds() < 60 * (min(passage.start, passage.baseline) + 1)
+          or (passage.start == passage.baseline and passage.payment == 0)
+      })
+    })
+
+    kept_past_is_not_traded =
+      tx.keeps_rule("a time that has gone by isn't traded", past_is_not_traded)
+    proved require kept_past_is_not_traded
+
     // A round that was saved before the gap counted between rounds can still close.
     rounds_are_apart = rounds.all_changes(before.rounds, (id, was, new) => {
       round = new else return true

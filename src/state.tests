@@ -170,6 +170,24 @@ test "each ship gets one passage, and the payments balance" {
   expect refusal(open, "", closing, state => settle(edit state, [("a", -1)])) == rule
 }
 
+test "a time that has gone by isn't traded" {
+  var open = with_open_round()
+  put_ship(edit open, "b", fleets.ship(0, crossing: 30))
+  for (baseline, start, payment) in [(140, 100, 0), (100, 140, 0), (100, 100, 1)] {
+    passages: List<Passage> = [
+      Passage { ship_id: "a", baseline, start, payment },
+      Passage { ship_id: "b", baseline: 150, start: 150, payment: -payment },
+    ]
+
+    round = Round { ..round_from(100), passages }
+    expect refusal(open, "", closing + 59s, state => state.rounds.put("r", round)) == ""
+    expect refusal(open, "", closing + 60s, state => state.rounds.put("r", round))
+      == "a time that has gone by isn't traded"
+  }
+
+  expect refusal(open, "", closing + 1h, state => settle(edit state, [("a", 0), ("b", 0)])) == ""
+}
+
 test "a closed round never changes" {
   var closed = with_open_round()
   settle(edit closed, [("a", 0)])
