@@ -12,6 +12,10 @@
   entry is refused, even an emergency's, until it gives the ship another window or takes it out.
 - **What happens after closing?** The timetable and the payments are final. A late ship or a new
   emergency after closing has to be handled outside this service, or in a later round.
+- **What if a round closes after it has begun,** because the server was down? Here the channel is
+  taken to have run in arrival order meanwhile, so only the times still to come are traded. A ship that
+  waited for word instead is left with a time that has gone by. Nor is any notice promised:
+  `closes_at` may be `starts_at`, and a ship may be moved to the very minute of closing.
 - **Should honesty pay?** The spec asks for savings to be divided, and an agent can get a larger
   part by misstating a cost. Its guarantee then holds only for the cost that it stated.
 
@@ -23,6 +27,7 @@
 4. Charges and compensation balance to the cent, and the center keeps nothing.
 5. Nobody but me can read or change the cost that I stated, and that includes the center.
 6. At closing every ship gets one passage time and one amount, and neither ever changes.
+7. My ship is never moved to a time that has gone by, or charged for one.
 
 ## Other rules
 - There's one channel, which holds one ship at a time in either direction. The gap runs from one
@@ -40,14 +45,15 @@
 - Parts of a cent are rounded in each ship's favor, and an exchange has to save a cent after that.
   Odd cents of a saving go to the ships that were first in line.
 - The result needn't be the cheapest possible. In a round of over 100 ships or so, the search may
-  also reach its limit of work and stop early. Rules 1 to 6 hold all the same.
+  also reach its limit of work and stop early. Rules 1 to 7 hold all the same.
 - Before closing, no reply to anyone else depends on a cost, or on whether one was stated. After
   closing, a reply depends on it only through the times and amounts that the caller may see, which
   are every ship's for the center, and their own ships' for an agent. In a small round, those can
   let either work out another ship's cost.
 - A cost stays when the center amends its ship, and is deleted with the ship or the round.
 - If the server is down at `closes_at`, the round closes when it's back, with the costs that were
-  stated in time, even if some passage times have gone by.
+  stated in time. A ship whose arrival-order time has gone by keeps that time, and neither pays nor is
+  paid. The others trade from the current minute on.
 - The service says who owes what, and moves no money.
 - Anyone may join as an agent, so the center has to learn an agent's account name from them. A name
   can't have an @, an account can't be deleted, and the center can't be an agent.

@@ -3,6 +3,7 @@ import server/http
 import server/jobs
 import server/saved_state { Tx }
 import ./exchanges
+import ./minutes { Minute }
 import ./money { HourlyCost }
 import ./promises
 import ./state { database, Entry, Passage, Round, State }
@@ -25,6 +26,9 @@ pub fn close(edit state: State, edit tx: Tx, round_id: Str) {
     and round.passages is some(passages)
     and promises.is_settled(state, round_id, round.channel, passages)
 
+  claim state.rounds.row(round_id)?.passages is some(passages)
+    and every passage in passages { leaves_past_alone(passage, minutes.current(tx.now)) }
+
   // The passages are all that's saved of the costs that this reads.
   claim state.rounds.differs_only_at(old state.rounds, round_id)
     and identical(state.ships, old state.ships)
@@ -36,7 +40,8 @@ pub fn close(edit state: State, edit tx: Tx, round_id: Str) {
   line = state.line(round_id)
   ids = line.map(((id, _)) => id)
   ships = line.map(((_, entry)) => entry.ship)
-  passages = passages_for(round.channel, ids, ships, state.unseal(round_id, ids)) catch _ {
+  costs = state.unseal(round_id, ids)
+  passages = passages_for(round.channel, minutes.current(tx.now), ids, ships, costs) catch _ {
     panic("the store's rules keep a passage for every ship")
   }
 
@@ -46,9 +51,15 @@ pub fn close(edit state: State, edit tx: Tx, round_id: Str) {
   tx.allow_when_full()
 }
 
+spec fn leaves_past_alone(passage: Passage, now: Minute) -> Bool {
+  min(passage.start, passage.baseline) >= now
+    or (passage.start == passage.baseline and passage.payment == 0)
+}
+
 // The rows that are saved, with the spec's promises stated of them.
 fn passages_for(
   channel: Channel,
+  now: Minute,
   ids: [Text],
   line: [Ship],
   costs: [HourlyCost?],
@@ -59,6 +70,7 @@ fn passages_for(
       and is_arrival_order(channel, line, result.map(passage => passage.baseline))
       and is_safe(channel, line, result.map(passage => passage.start))
       and result.map(passage => passage.payment).sum() == 0
+      and every passage in result { leaves_past_alone(passage, now) }
   }
 
   claim if succeeds {
@@ -79,7 +91,7 @@ fn passages_for(
     }
   }
 
-  deal = exchanges.settle(channel, line, costs)
+  deal = exchanges.settle(channel, now, line, costs)
   List.filled_by(ids.size, i => {
     Passage {
       ship_id: ids[i],

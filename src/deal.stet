@@ -7,6 +7,7 @@ import ./timetable { arrival_order, Channel, is_arrival_order, is_safe, keeps_ga
 // Each list has an item for each ship in the line. A cost is none if its agent stated none.
 pub type Deal {
   pub readonly channel: Channel,
+  pub readonly made_at: Minute,  // which may be after the round has begun
   pub readonly line: List<Ship>,
   pub readonly costs: List<HourlyCost?>,
   pub readonly baseline: List<Minute>,  // the starts under arrival order
@@ -30,6 +31,11 @@ pub type Deal {
     }
   }
 
+  // Nobody is moved to a time that has gone by, or from one, since that ship may have sailed.
+  claim every i in 0..@line.size {
+    min(@starts[i], @baseline[i]) >= @made_at or (@starts[i] == @baseline[i] and @payments[i] == 0)
+  }
+
   // No method changes the terms, or pays anyone but by an equal share of what it saves.
   claim every method {
     has_same_terms(old self, self) and shares_equally(old self, self)
@@ -37,6 +43,7 @@ pub type Deal {
 
 spec fn has_same_terms(was: Deal, now: Deal) -> Bool {
   now.channel == was.channel
+    and now.made_at == was.made_at
     and now.line == was.line
     and now.costs == was.costs
     and now.baseline == was.baseline
@@ -67,25 +74,36 @@ spec fn shares_equally(was: Deal, now: Deal) -> Bool {
 }
 
 // Arrival order, in which nobody pays.
-pub fn Deal.new(channel: Channel, line: [Ship], costs: [HourlyCost?]) -> Deal {
+pub fn Deal.new(channel: Channel, now: Minute, line: [Ship], costs: [HourlyCost?]) -> Deal {
   require costs.size == line.size
   claim if succeeds {
-    result.channel == channel and result.line == line and result.costs == costs
+    result.channel == channel
+      and result.made_at == now
+      and result.line == line
+      and result.costs == costs
   }
 
   baseline = arrival_order(channel, line)
-  Deal { channel, line, costs, baseline, starts: baseline, payments: List.filled(line.size, 0) }
+  Deal {
+    channel,
+    made_at: now,
+    line,
+    costs,
+    baseline,
+    starts: baseline,
+    payments: List.filled(line.size, 0),
+  }
 }
 
 // The cost by which a ship trades its time, or none if it keeps its time.
 pub fn Deal.trading_cost(self, index: Size) -> HourlyCost? {
   require index < @line.size
 
-  if @line[index].is_emergency { none } else { @costs[index] }
+  if @line[index].is_emergency or @baseline[index] < @made_at { none } else { @costs[index] }
 }
 
 // Moves the ships to `starts` and divides the saving. Returns false, and changes nothing, if that
-// isn't safe, moves a ship that keeps its time, or saves nothing.
+// isn't safe, moves a ship that keeps its time, uses a time that has gone by, or saves nothing.
 pub fn Deal.exchange(edit self, starts: [Minute]) -> Bool {
   require starts.size == @line.size
   claim if result { @starts == starts } else { self == old self }
@@ -94,7 +112,10 @@ pub fn Deal.exchange(edit self, starts: [Minute]) -> Bool {
   claim result
     == (is_safe(@channel, @line, starts)
       and every i in 0..starts.size {
-        starts[i] == (old @starts)[i] or (not @line[i].is_emergency and @costs[i] is not none)
+        starts[i] == (old @starts)[i]
+          or (not @line[i].is_emergency
+            and @costs[i] is not none
+            and min(starts[i], @baseline[i]) >= @made_at)
       }
       and range_list(0, starts.size).sum(i => (old self).loss(i, starts[i])) < 0)
 
@@ -114,8 +135,9 @@ pub fn Deal.exchange(edit self, starts: [Minute]) -> Bool {
 fn Deal.may_move_to(self, starts: [Minute]) -> Bool {
   require starts.size == @line.size
   claim result
-    == (is_safe(@channel, @line, starts)
-      and every i in 0..starts.size { starts[i] == @starts[i] or @trading_cost(i) is not none })
+    == (is_safe(@channel, @line, starts) and every i in 0..starts.size {
+      starts[i] == @starts[i] or (@trading_cost(i) is not none and starts[i] >= @made_at)
+    })
 
   for i, start in starts {
     invariant every k in 0..i {
@@ -127,9 +149,8 @@ fn Deal.may_move_to(self, starts: [Minute]) -> Bool {
     }
 
     if start == @starts[i] { continue }
-    if @trading_cost(i) is none or @channel.first_entry(@line[i], start) != some(start) {
-      return false
-    }
+    if @trading_cost(i) is none or start < @made_at { return false }
+    if @channel.first_entry(@line[i], start) != some(start) { return false }
 
     cleared = start + @channel.time_held(@line[i])
     for j, other in starts {

@@ -12,13 +12,16 @@ const max_work = 15_000_000
 
 // Starts from arrival order, and makes exchanges until none saves anything. Neighbors go first, so
 // that a saving is divided between just the two ships that produce it wherever that's possible.
-pub fn settle(channel: Channel, line: [Ship], costs: [HourlyCost?]) -> Deal {
+pub fn settle(channel: Channel, now: Minute, line: [Ship], costs: [HourlyCost?]) -> Deal {
   require costs.size == line.size
   claim if succeeds {
-    result.channel == channel and result.line == line and result.costs == costs
+    result.channel == channel
+      and result.made_at == now
+      and result.line == line
+      and result.costs == costs
   }
 
-  var deal = Deal(channel, line, costs), search = Search(deal)
+  var deal = Deal(channel, now, line, costs), search = Search(deal)
   loop {
     while search.sweep(edit deal, 1) {}
 
@@ -136,7 +139,7 @@ fn Search.attempt(edit self, edit deal: Deal, exchange: Exchange) -> Bool {
 // Gives `visit` the new start of each ship that the exchange may move, which includes later ones if
 // it makes or takes room. Returns false if a ship would have no passage.
 fn Search.retime(self, deal: Deal, exchange: Exchange, visit: fn(Trader, Minute)) -> Bool {
-  var earliest = deal.channel.from
+  var earliest = deal.made_at
   if exchange.first > 0 {
     ahead = @traders[@order[exchange.first - 1]]
     earliest = deal.starts[ahead.index] + ahead.time_held

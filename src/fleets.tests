@@ -4,6 +4,9 @@ import ./timetable { Channel, Ship, Window }
 
 pub const strait = Channel { from: 0, until: 1_000, gap: 10 }
 
+// A time of closing, before the strait's round begins.
+pub const on_time = -60
+
 pub fn ship(arrives: Int, crossing: Int = 50) -> Ship {
   Ship { arrives, crossing, tides: none, is_emergency: false }
 }

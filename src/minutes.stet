@@ -16,4 +16,11 @@ pub fn from_moment(moment: WholeMinute) -> Minute {
   moment.seconds() / 60
 }
 
+// The minute that's under way.
+pub fn current(now: Moment) -> Minute {
+  claim 60 * result <= now.seconds() < 60 * (result + 1)
+
+  now.seconds().floor_div(60)
+}
+
 pub fn to_moment(minute: Minute) -> Moment { Moment.from_seconds(minute * 60) }
