@@ -180,9 +180,13 @@ pub State is saved_state.Stored {
     kept_rounds_are_apart = tx.keeps_rule("rounds are a safe gap apart", rounds_are_apart)
     proved require kept_rounds_are_apart
 
-    // This is also what keeps emergency priority out of agents' hands.
+    // This is also what keeps emergency priority out of agents' hands. Neither this nor the rule on
+    // costs calls `is_open`, which the routes do, or a mistake there would change the rules too.
     center_enters_ships = ships.all_changes(before.ships, ((round_id, _), _, _) => {
-      is_center and before.rounds.get(round_id) is some(round) and round.is_open(tx.now)
+      is_center
+        and before.rounds.get(round_id) is some(round)
+        and round.passages is none
+        and tx.now < round.closes_at
     })
 
     kept_center_enters_ships =
@@ -223,7 +227,8 @@ pub State is saved_state.Stored {
       entry.agent_id == tx.user_id
         and (new is not some(cost) or cost.owner == tx.user_id)
         and rounds.get(key.0) is some(round)
-        and round.is_open(tx.now)
+        and round.passages is none
+        and tx.now < round.closes_at
     })
 
     kept_agent_states_cost = tx.keeps_rule(
