@@ -98,9 +98,10 @@ deadline on, or gives a ship to another agent.
   src/state.stet and its part src/sealed.stet, which unseals a cost only for its owner and for
   closing. Only the deadline's job and the center's route may close a round.
 
-**Of replies** (src/ships.stet): a GET shows a ship only to the center and its agent. After closing it
-has the stored times and amount, and an agent's list has each of their ships. A ship's times, tides
-and priority, and a round's times and gap, are converted from a request without change.
+**Of replies** (src/ships.stet): a GET shows a ship only to the center and its agent, with its stored
+name, agent and details. After closing it has the stored times and amount, and neither of those
+callers is refused it or finds it missing from their list. A ship's times, tides and priority, and a
+round's times and gap, are converted from a request without change.
 
 All of this trusts the libraries that store rows, sign callers in and read and write JSON. The proofs
 of replies are about the functions that build them, and stop short of the handlers that call those.

@@ -78,7 +78,7 @@ fn are_in_order(windows: [Window]) -> Bool {
 }
 
 fn details_of(entry: Entry) -> Details {
-  claim result.describes(entry.ship)
+  claim result.name == entry.name and result.describes(entry.ship)
 
   tide_windows = entry.ship.tides.map(tides => tides.map(tide => {
     TideWindow { from: minutes.to_moment(tide.from), until: minutes.to_moment(tide.until) }
@@ -259,11 +259,10 @@ pub fn ships_for(state: State, caller: SignedIn<Text>, round_id: Str) -> List<Sh
     every shown in result { is_true_for(state, caller, round_id, shown) }
   }
 
-  // After closing, every agent gets each of their passages.
+  // After closing, the center gets every passage, and an agent each of theirs.
   claim if state.rounds.row(round_id)?.passages is some(passages) {
     succeeds and every passage in passages {
-      if state.ships.row((round_id, passage.ship_id)) is some(entry)
-          and entry.agent_id == caller.id {
+      if state.ships.row((round_id, passage.ship_id)) is some(entry) and is_for(caller, entry) {
         any shown in result { shown.id == passage.ship_id }
       }
     }
@@ -280,14 +279,26 @@ pub fn ship_for(state: State, caller: SignedIn<Text>, round_id: Str, ship_id: St
     result.id == ship_id and is_true_for(state, caller, round_id, result)
   }
 
+  // After closing, the center and the ship's agent are never refused its passage.
+  claim if state.rounds.row(round_id)?.passages is some(passages)
+      and passages.any(passage => passage.ship_id == ship_id)
+      and state.ships.row((round_id, ship_id)) is some(entry)
+      and is_for(caller, entry) {
+    succeeds
+  }
+
   ships = placed_ships(state, round_id)
   placed = error.found(ships.first_where(each => each.id == ship_id))
   if not access.may_see(caller, placed.entry) { fail error.not_found() }
   placed.response()
 }
 
-// The caller is the center or the ship's agent, and is shown what's stored. This doesn't call
-// `may_see`, or a mistake there would change the claims too.
+// The claims don't call `may_see`, or a mistake there would change them too.
+spec fn is_for(caller: SignedIn<Text>, entry: Entry) -> Bool {
+  caller.role >= center_role or caller.id == entry.agent_id
+}
+
+// The caller is the center or the ship's agent, and is shown what's stored.
 spec fn is_true_for(
   state: State,
   caller: SignedIn<Text>,
@@ -295,7 +306,14 @@ spec fn is_true_for(
   shown: ShipResponse,
 ) -> Bool {
   entry = state.ships.row((round_id, shown.id)) else return false
-  if caller.role < center_role and caller.id != entry.agent_id { return false }
+  details = shown.details.value
+  if not is_for(caller, entry)
+      or shown.agent != entry.agent_name
+      or details.name != entry.name
+      or not details.describes(entry.ship) {
+    return false
+  }
+
   passages = state.rounds.row(round_id)?.passages else return shown.passage is none
   any passage in passages { shown.shows(entry.ship, passage) }
 }
