@@ -91,6 +91,7 @@ emergency priority, or anyone but its agent state or change its cost. None does 
 deadline on, or gives a ship to another agent.
 
 **Of sealed costs:**
+- A cost is sealed without change, and is what its owner and closing then read.
 - Stating, changing or removing a cost makes no difference to any GET's reply or refusal, for anyone
   but the ship's agent. That's so in a closed round too, whose saved times and amounts are all that
   a reply can tell of it. This covers the five GETs that src/privacy.stet lists, and not timing.

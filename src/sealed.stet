@@ -3,10 +3,14 @@
 part of state
 
 pub fn State.put_cost(edit self, round_id: Str, ship_id: Str, owner: Str, cost: HourlyCost) {
+  claim @stated_cost(round_id, ship_id) == some(cost) and @is_cost_of(owner, round_id, ship_id)
+
   @costs.put((round_id, ship_id), Private(owner, cost))
 }
 
 pub fn State.remove_cost(edit self, round_id: Str, ship_id: Str) {
+  claim @stated_cost(round_id, ship_id) is none
+
   @costs.remove((round_id, ship_id))
 }
 
