@@ -121,4 +121,5 @@ ship or its round changes, and a round has at most 200 ships. Closing relies on 
   every route: before closing, with an exchange to come in one of them, and after it.
 - That a round closes on time, through races and crashes.
 
-test/run.stet runs rounds of the largest size through the built server.
+test/run.stet runs rounds of the largest size through the built server, and leaves one of them to
+close itself.

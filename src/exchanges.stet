@@ -6,8 +6,8 @@ import ./money { HourlyCost }
 import ./timetable { Channel, Ship, Window }
 
 // Roughly how many times the search may look at a ship. Other writers wait while a round closes, so
-// a round that needs more keeps the exchanges that were found by then. This much takes about 150
-// ms, and a change to the store may be stopped after a second.
+// a round that needs more keeps the exchanges that were found by then. This much takes up to half a
+// second, and a change to the store is meant to take no more than one.
 const max_work = 15_000_000
 
 // Starts from arrival order, and makes exchanges until none saves anything. Neighbors go first, so

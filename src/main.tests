@@ -521,7 +521,9 @@ fn set_up_customer(name: Str) -> Customer {
   ships = "/rounds/{center.post("/rounds", terms).text_at("id")}/ships"
   tides = on_tides([("02:00", "05:00"), ("14:00", "17:00")]).replace("2027-03-01", day)
   ship = center.post(ships, new_ship("{name} star", name, "10:00", tides))
-  _ = state_cost(agent, "{ships}/{ship.text_at("id")}", 12_000)
+  path = "{ships}/{ship.text_at("id")}"
+  _ = center.patch(path, `{"passage_minutes":45` + tides + "}")
+  _ = state_cost(agent, path, 12_000)
 
   // This leaves a free day, on which the tests can open a round of their own.
   _ = center.delete("/rounds/{open_round(center).text_at("id")}")

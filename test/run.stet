@@ -14,6 +14,7 @@ data Login is Json { name: Text, password: Text }
 data Session is Json { token: Text }
 data Terms is Json { closes_at: Moment, starts_at: Moment, ends_at: Moment, gap_minutes: Int }
 data Made is Json { id: Text }
+data Progress is Json { is_closed: Bool }
 data Tide is Json { from: Moment, until: Moment }
 data Cost is Json { cents_per_hour: Int }
 
@@ -42,6 +43,7 @@ const most_tides = 64
 const highest_cost = 1_000_000_000
 const longest_round = 744h
 const gap = 10m
+const time_to_fill = 25s  // It takes about a second.
 
 // Starts the server, and waits until it says that it's ready.
 fn start() -> exec.Child {
@@ -131,11 +133,28 @@ fn check_outcome(listed: [Listed], entered: Map<Text, (NewShip, Int)>) -> Int {
   saved / 60
 }
 
-// Fills a round, closes it and checks it. Returns its id and its ships.
+// Waits for the deadline's job, and returns how long after the deadline the round closed.
+fn wait_for_closing(center: web.Client, round: Str, closes_at: Moment) -> Duration {
+  while not center.get_json<Progress>("/rounds/{round}").is_closed {
+    check(Clock.now() < closes_at + 20s, "a round closes itself")
+    _ = Timer.sleep(50ms)
+  }
+
+  Clock.now() - closes_at
+}
+
+fn close_now(center: web.Client, round: Str) -> Duration {
+  began = Clock.monotonic()
+  _ = center.post_json<Made>("/rounds/{round}/close", "\{}")
+  Clock.monotonic() - began
+}
+
+// Fills a round, closes it and checks it. Returns its id and its ships. The tidal round is the most
+// work, and is left to the deadline's job, whose limit on CPU time isn't the route's.
 fn run_round(center: web.Client, ann: web.Client, traffic: Traffic) -> (Text, Ships) {
   starts_at = (Clock.now() + 1h).round_up(1m) + longest_round * Int(traffic)
   terms = Terms {
-    closes_at: starts_at,
+    closes_at: if traffic is :tidal { Clock.now() + time_to_fill } else { starts_at },
     starts_at,
     ends_at: starts_at + longest_round,
     gap_minutes: gap.seconds() / 60,
@@ -155,9 +174,12 @@ fn run_round(center: web.Client, ann: web.Client, traffic: Traffic) -> (Text, Sh
     entered[id] = (ship, cost)
   }
 
-  began = Clock.monotonic()
-  _ = center.post_json<Made>("/rounds/{round}/close", "\{}")
-  took = Clock.monotonic() - began
+  took = if traffic is :tidal {
+    wait_for_closing(center, round, terms.closes_at)
+  } else {
+    close_now(center, round)
+  }
+
   outcome = center.get_json<Ships>("/rounds/{round}/ships")
   saved = check_outcome(outcome.ships, entered)
   check(saved > 0, "exchanges were made")
