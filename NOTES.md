@@ -10,12 +10,18 @@
   emergencies first and then the rest as they arrived, and only moves away from that are paid for.
 - **What if a ship fits no tide window?** Every agent has to get a passage time, so the center's
   entry is refused, even an emergency's, until it gives the ship another window or takes it out.
+  That's so even if another order would fit them all, and for a withdrawal that would strand a ship.
 - **What happens after closing?** The timetable and the payments are final. A late ship or a new
   emergency after closing has to be handled outside this service, or in a later round.
 - **What if a round closes after it has begun,** because the server was down? Here the channel is
   taken to have run in arrival order meanwhile, so only the times still to come are traded. A ship that
   waited for word instead is left with a time that has gone by. Nor is any notice promised:
   `closes_at` may be `starts_at`, and a ship may be moved to the very minute of closing.
+- **May a ship that goes earlier also be paid?** Here it may, if its shares of the savings come to
+  more than its gain, as when it states a low cost and moves up into room that others made. The
+  other reading gives such a ship no share.
+- **What if a password is lost or stolen?** The spec has no accounts, and here none can be changed
+  or shut. New `CENTER_` settings add a second center's account, and the first keeps its rights.
 - **Should honesty pay?** The spec asks for savings to be divided, and an agent can get a larger
   part by misstating a cost. Its guarantee then holds only for the cost that it stated.
 
