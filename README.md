@@ -76,15 +76,16 @@ it (src/promises.stet):
 - Charges and compensation add up to exactly zero.
 
 It's also proved that no route or job, however late it closes a round, moves a ship from or to a
-minute that's over, or charges or pays one whose time has gone by (src/state.stet).
+minute that's over by the server's clock, or charges or pays one whose time has gone by
+(src/state.stet).
 
 These proofs start from an empty store, and show that each change keeps them true. They don't look
 back at rounds that an earlier release saved (NOTES.md), or say that a round ever closes.
 
 **Of exchanges** (src/deal.stet): the search only proposes them. One is made if and only if it's safe,
-moves only ships that trade their time, uses no time that has gone by, and saves a cent. The ships that it moves are paid for their
-delay or charged for their gain, and get equal shares of the saving, to within a cent. The others get
-nothing from it.
+moves only ships that trade their time, uses no time that has gone by, and saves a cent. The ships
+that it moves are paid for their delay or charged for their gain, and get equal shares of the saving,
+to within a cent. The others get nothing from it.
 
 **Of who may change what** (src/state.stet): no route lets anyone but the center change a ship or its
 emergency priority, or anyone but its agent state or change its cost. None does either from the
