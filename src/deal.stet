@@ -10,16 +10,15 @@ pub type Deal {
   pub readonly made_at: Minute,  // which may be after the round has begun
   pub readonly line: List<Ship>,
   pub readonly costs: List<HourlyCost?>,
-  pub readonly baseline: List<Minute>,  // the starts under arrival order
+  pub readonly baseline: List<Minute>,  // the starts if nobody pays
   pub readonly starts: List<Minute>,
   pub readonly payments: List<Int>,
 }
   claim @costs.size == @line.size and @baseline.size == @line.size and @payments.size == @line.size
-  claim is_arrival_order(@channel, @line, @baseline)
   claim is_safe(@channel, @line, @starts)
   claim @payments.sum() == 0
 
-  // By its own stated cost, no ship is worse off than under arrival order.
+  // By its own stated cost, no ship is worse off than at its baseline.
   claim every i in 0..@line.size {
     if @costs[i] is some(cost) { cost * (@starts[i] - @baseline[i]) <= 60 * @payments[i] }
   }
@@ -41,7 +40,7 @@ pub type Deal {
     has_same_terms(old self, self) and shares_equally(old self, self)
   }
 
-spec fn has_same_terms(was: Deal, now: Deal) -> Bool {
+pub spec fn has_same_terms(was: Deal, now: Deal) -> Bool {
   now.channel == was.channel
     and now.made_at == was.made_at
     and now.line == was.line
@@ -81,9 +80,23 @@ pub fn Deal.new(channel: Channel, now: Minute, line: [Ship], costs: [HourlyCost?
       and result.made_at == now
       and result.line == line
       and result.costs == costs
+      and is_arrival_order(channel, line, result.baseline)
   }
 
-  baseline = arrival_order(channel, line)
+  Deal.starting_from(channel, now, line, costs, arrival_order(channel, line))
+}
+
+// Any safe timetable, in which nobody pays.
+pub fn Deal.starting_from(
+  channel: Channel,
+  now: Minute,
+  line: [Ship],
+  costs: [HourlyCost?],
+  baseline: [Minute],
+) -> Deal {
+  require costs.size == line.size and baseline.size == line.size
+  proved require is_safe(channel, line, baseline)
+
   Deal {
     channel,
     made_at: now,

@@ -1,17 +1,16 @@
 // The search for exchanges that lower the total cost. It only proposes them, and `Deal.exchange`
 // decides, so a mistake here can miss a saving but can't harm a ship.
-import ./deal { Deal }
+import ./deal { Deal, has_same_terms }
 import ./minutes { Minute }
 import ./money { HourlyCost }
-import ./timetable { Channel, Ship, Window }
+import ./timetable { Channel, is_arrival_order, Ship, Window }
 
 // Roughly how many times the search may look at a ship. Other writers wait while a round closes, so
 // a round that needs more keeps the exchanges that were found by then. This much takes up to half a
 // second, and a change to the store is meant to take no more than one.
 const max_work = 15_000_000
 
-// Starts from arrival order, and makes exchanges until none saves anything. Neighbors go first, so
-// that a saving is divided between just the two ships that produce it wherever that's possible.
+// The deal at closing, which starts from arrival order.
 pub fn settle(channel: Channel, now: Minute, line: [Ship], costs: [HourlyCost?]) -> Deal {
   require costs.size == line.size
   claim if succeeds {
@@ -19,9 +18,20 @@ pub fn settle(channel: Channel, now: Minute, line: [Ship], costs: [HourlyCost?])
       and result.made_at == now
       and result.line == line
       and result.costs == costs
+      and is_arrival_order(channel, line, result.baseline)
   }
 
-  var deal = Deal(channel, now, line, costs), search = Search(deal)
+  var deal = Deal(channel, now, line, costs)
+  trade(edit deal)
+  deal
+}
+
+// Makes exchanges until none saves anything. Neighbors go first, so that a saving is divided
+// between just the two ships that produce it wherever that's possible.
+pub fn trade(edit deal: Deal) {
+  claim has_same_terms(old deal, deal)
+
+  var search = Search(deal)
   loop {
     while search.sweep(edit deal, 1) {}
 
@@ -30,7 +40,7 @@ pub fn settle(channel: Channel, now: Minute, line: [Ship], costs: [HourlyCost?])
       if search.sweep(edit deal, distance) { has_saved = true }
     }
 
-    if not has_saved { return deal }
+    if not has_saved { return }
   }
 }
 

@@ -8,6 +8,13 @@ test "each pair that trades places halves what it saves" {
   expect deal.payments == [200_00 + 500_00, -200_00 + 600_00, -500_00 - 600_00]
 }
 
+test "ships trade from baselines that aren't in arrival order" {
+  var deal = Deal.starting_from(strait, on_time, [ship(0), ship(0)], [900_00, 100_00], [60, 0])
+  trade(edit deal)
+  expect deal.baseline == [60, 0] and deal.starts == [0, 60]
+  expect deal.payments == [-500_00, 500_00]
+}
+
 test "ships with equal costs stay as they arrived" {
   deal = settle(strait, on_time, [ship(0), ship(0)], [500, 500])
   expect deal.starts == [0, 60] and deal.payments == [0, 0]
