@@ -118,7 +118,7 @@ fn first_with_water(ship: Ship, earliest: Minute) -> Minute? {
 }
 
 // The first time at which the ship can enter without disturbing the ships that have `starts`.
-fn first_free(channel: Channel, ships: [Ship], starts: [Minute], ship: Ship) -> Minute? {
+pub fn first_free(channel: Channel, ships: [Ship], starts: [Minute], ship: Ship) -> Minute? {
   require starts.size <= ships.size
   claim if result is some(start) { is_free(channel, ships, starts, ship, start) }
   claim every time: Int {
