@@ -14,12 +14,38 @@ import ./timetable { Channel, max_length, Ship }
 // The role of the traffic center's accounts. Everyone else is an agent.
 pub const center_role = 1
 
-// What a ship gets at closing. `baseline` is its start under arrival order, and `payment` is the
-// cents that it receives, which is negative for a charge.
+// What a ship gets at closing or in a revision. `baseline` is its start if nobody pays, and
+// `payment` is the cents that it receives in that step alone, which is negative for a charge.
 pub data Passage { ship_id: Text, baseline: Minute, start: Minute, payment: Int }
 
-// A stretch of the channel's time. It has `passages` once it has been shared out among its ships.
-pub data Round { closes_at: Moment, channel: Channel, passages: List<Passage>? = none }
+// The whole timetable after an emergency. A ship that has no passage in it is held over.
+pub data Revision { emergency_id: Text, passages: List<Passage> }
+
+pub const max_revisions = 20
+
+// A stretch of the channel's time. It has `passages` once it has been shared out among its ships,
+// and those stay as they were at closing.
+pub data Round {
+  closes_at: Moment,
+  channel: Channel,
+  passages: List<Passage>? = none,
+  revisions: List<Revision> = [],
+} where passages is not none or revisions.is_empty()
+
+// The passages that a revision gave, where closing is revision 0. An open round has none.
+pub fn Round.timetable(self, revision: Size) -> [Passage] {
+  require revision <= @revisions.size
+
+  if revision > 0 { return @revisions[revision - 1].passages }
+  passages = @passages else return []
+  passages
+}
+
+pub fn Round.latest(self) -> [Passage] { @timetable(@revisions.size) }
+
+pub fn passage_of(ship_id: Str, passages: [Passage]) -> read Passage? {
+  passages.first_where(passage => passage.ship_id == ship_id)
+}
 
 pub fn Round.is_closed(self) -> Bool { @passages is not none }
 
@@ -41,7 +67,7 @@ pub type ShipName = Text
 // A ship in one round.
 pub data Entry { name: ShipName, agent_id: Text, agent_name: Text, ship: Ship }
 
-// This keeps closing short, since other writers wait for it.
+// This keeps closing short, since other writers wait for it. Each revision may add one more.
 pub const max_ships = 200
 
 pub type State {
@@ -115,6 +141,46 @@ fn State.has_time_for_all(self, round_id: Str) -> Bool {
   true
 }
 
+// Whether the change from `before` made a revision for this ship's emergency.
+fn State.is_revised_for(self, before: State, round_id: Str, ship_id: Str) -> Bool {
+  was = before.rounds.get(round_id) else return false
+  round = @rounds.get(round_id) else return false
+  round.revisions.get(was.revisions.size) is some(revision) and revision.emergency_id == ship_id
+}
+
+// Whether the ship is a new emergency, or has become one and changed in no other way.
+fn becomes_emergency(was: Entry?, new: Entry?) -> Bool {
+  entry = new else return false
+  earlier = was else return entry.ship.is_emergency
+  not earlier.ship.is_emergency
+    and entry == Entry { ..earlier, ship: Ship { ..earlier.ship, is_emergency: true } }
+}
+
+// A ship that has entered or is an earlier emergency keeps its time. No other but the revision's
+// own emergency gets an earlier time, or one at all if it was held over.
+fn State.only_delays(
+  self,
+  round_id: Str,
+  previous: [Passage],
+  made: Revision,
+  now: Moment,
+) -> Bool {
+  previous.all(was => {
+    has_entered = 60 * was.start <= now.seconds()
+    if not has_entered and @ships.get((round_id, was.ship_id))?.ship.is_emergency != true {
+      return true
+    }
+
+    passage_of(was.ship_id, made.passages) is some(passage)
+      and passage.start == was.start
+      and passage.payment == 0
+  })
+    and made.passages.all(passage => {
+      passage.ship_id == made.emergency_id
+        or (passage_of(passage.ship_id, previous) is some(was) and was.start <= passage.start)
+    })
+}
+
 // The end of `State.rules` has every change keep these true.
 pub proof fn new_store_keeps_promises() {
   claim promises.rounds_are_apart(State {})
@@ -137,6 +203,7 @@ pub State is saved_state.Stored {
     center_runs_rounds = rounds.all_changes(before.rounds, (_, was, new) => {
       is_center
         or (was is some(due)
+          and not due.is_closed()
           and due.closes_at <= tx.now
           and new is some(round)
           and round.is_closed()
@@ -146,22 +213,60 @@ pub State is saved_state.Stored {
     kept_center_runs_rounds = tx.keeps_rule("only the center runs rounds", center_runs_rounds)
     proved require kept_center_runs_rounds
 
-    closing_is_final = rounds.all_old_rows(before.rounds, round => not round.is_closed())
-    kept_closing_is_final = tx.keeps_rule("a closed round never changes", closing_is_final)
+    closing_is_final = rounds.all_changes(before.rounds, (_, was, new) => {
+      if was is some(closed) and closed.is_closed() {
+        new is some(round)
+          and round.revisions.size == closed.revisions.size + 1
+          and closed == Round { ..round, revisions: round.revisions[..closed.revisions.size] }
+      } else {
+        new is not some(round) or round.revisions.is_empty()
+      }
+    })
+
+    kept_closing_is_final = tx.keeps_rule("a closed round only gains a revision", closing_is_final)
     proved require kept_closing_is_final
 
+    revised_for_emergency = rounds.all_changes(before.rounds, (id, _, new) => {
+      round = new else return true
+      revision = round.revisions.last() else return true
+      key = (id, revision.emergency_id)
+      becomes_emergency(before.ships.get(key), ships.get(key))
+    })
+
+    kept_revised_for_emergency =
+      tx.keeps_rule("only a new emergency revises a round", revised_for_emergency)
+    proved require kept_revised_for_emergency
+
+    revision_only_delays = rounds.all_changes(before.rounds, (id, was, new) => {
+      (some(closed), some(round)) = (was, new) else return true
+      revision = round.revisions.last() else return true
+      before.only_delays(id, closed.latest(), revision, tx.now)
+    })
+
+    tx.guard_rule("a revision only delays ships that are waiting", revision_only_delays)
+
+    few_revisions = rounds.all_changes(before.rounds, (_, _, new) => {
+      new is not some(round) or round.revisions.size <= max_revisions
+    })
+
+    kept_few_revisions = tx.keeps_rule("a round's revisions are limited", few_revisions)
+    proved require kept_few_revisions
+
     settled_in_full = rounds.all_changes(before.rounds, (id, _, new) => {
-      passages = new?.passages else return true
-      passages.map(passage => passage.ship_id) == after.line(id).map(((ship_id, _)) => ship_id)
-        and passages.sum(passage => passage.payment) == 0
+      round = new else return true
+      passages = round.passages else return true
+      ids = passages.map(passage => passage.ship_id)
+      (not round.revisions.is_empty() or ids == after.line(id).map(((ship_id, _)) => ship_id))
+        and round.latest().sum(passage => passage.payment) == 0
     })
 
     tx.guard_rule("each ship gets one passage, and the payments balance", settled_in_full)
 
-    // However late a round closes, nobody is sent to a minute that's over, or paid to give one up.
+    // However late a round closes or is revised, nobody is sent to a minute that's over, or paid to
+    // give one up.
     past_is_not_traded = rounds.all_changes(before.rounds, (_, _, new) => {
-      passages = new?.passages else return true
-      passages.all(passage => {
+      round = new else return true
+      round.latest().all(passage => {
         tx.now.seconds() < 60 * (min(passage.start, passage.baseline) + 1)
           or (passage.start == passage.baseline and passage.payment == 0)
       })
@@ -182,15 +287,17 @@ pub State is saved_state.Stored {
 
     // This is also what keeps emergency priority out of agents' hands. Neither this nor the rule on
     // costs calls `is_open`, which the routes do, or a mistake there would change the rules too.
-    center_enters_ships = ships.all_changes(before.ships, ((round_id, _), _, _) => {
+    center_enters_ships = ships.all_changes(before.ships, ((round_id, ship_id), _, _) => {
       is_center
         and before.rounds.get(round_id) is some(round)
-        and round.passages is none
-        and tx.now < round.closes_at
+        and ((round.passages is none and tx.now < round.closes_at)
+          or after.is_revised_for(before, round_id, ship_id))
     })
 
-    kept_center_enters_ships =
-      tx.keeps_rule("only the center edits ships, and only before closing", center_enters_ships)
+    kept_center_enters_ships = tx.keeps_rule(
+      "only the center edits ships, before closing or for an emergency",
+      center_enters_ships,
+    )
     proved require kept_center_enters_ships
 
     // Otherwise a ship could be judged by a cost that someone else stated.
@@ -202,20 +309,19 @@ pub State is saved_state.Stored {
     proved require kept_agent_stays
 
     // Closing relies on this, and an edit to either a ship or its round can break it.
-    all_can_pass = ships.all_changes(
-      before.ships,
-      ((round_id, _), _, _) => after.has_time_for_all(round_id),
-    )
+    all_can_pass = ships.all_changes(before.ships, ((round_id, ship_id), _, _) => {
+      after.is_revised_for(before, round_id, ship_id) or after.has_time_for_all(round_id)
+    })
       and rounds.all_changes(before.rounds, (id, was, new) => {
         was?.channel == new?.channel or after.has_time_for_all(id)
       })
 
     tx.guard_rule("every ship has a passage under arrival order", all_can_pass)
 
-    within_quota = ships.all_changes(
-      before.ships,
-      ((round_id, _), _, _) => ships.count_under(round_id) <= max_ships,
-    )
+    within_quota = ships.all_changes(before.ships, ((round_id, ship_id), _, _) => {
+      after.is_revised_for(before, round_id, ship_id) or ships.count_under(round_id) <= max_ships
+    })
+
     tx.guard_rule(
       "a round's ships are limited",
       within_quota,

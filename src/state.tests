@@ -75,8 +75,10 @@ test "a round that an earlier release saved too near another still closes" {
   expect refusal(open, "", closing, state => settle(edit state, [("a", 0)])) == ""
 }
 
+const ships_rule = "only the center edits ships, before closing or for an emergency"
+
 test "only the center edits ships, and only before closing" {
-  (open, rule) = (with_open_round(), "only the center edits ships, and only before closing")
+  (open, rule) = (with_open_round(), ships_rule)
   urgent = fleets.emergency(0)
   expect refusal(open, "center", closing - 1s, state => put_ship(edit state, "a", urgent)) == ""
   expect refusal(open, "ann", closing - 1s, state => put_ship(edit state, "a", urgent)) == rule
@@ -188,10 +190,120 @@ test "a time that has gone by isn't traded" {
   expect refusal(open, "", closing + 1h, state => settle(edit state, [("a", 0), ("b", 0)])) == ""
 }
 
-test "a closed round never changes" {
+test "a closed round is never reopened or removed" {
   var closed = with_open_round()
   settle(edit closed, [("a", 0)])
-  rule = "a closed round never changes"
+  rule = "a closed round only gains a revision"
   expect refusal(closed, "center", closing, state => state.rounds.put("r", round_from(100))) == rule
   expect refusal(closed, "center", closing, state => state.rounds.remove("r")) == rule
+}
+
+fn unpaid(ship_id: Str, start: Int) -> Passage {
+  Passage { ship_id, baseline: start, start, payment: 0 }
+}
+
+// The round "r" has closed, with the ship "a" at 110 and "b" at 150.
+fn with_closed_round() -> State {
+  var state = with_open_round()
+  put_ship(edit state, "b", fleets.ship(0, crossing: 30))
+  state.rounds.put("r", Round { ..round_from(100), passages: [unpaid("a", 110), unpaid("b", 150)] })
+  state
+}
+
+fn add_revision(edit state: State, emergency_id: Str, passages: [Passage]) {
+  _ = state.rounds.update("r", round => round.revisions.push(Revision { emergency_id, passages }))
+}
+
+// Enters the emergency `id` or declares it one, in a revision with these passages.
+fn revise(edit state: State, id: Str, passages: [Passage]) {
+  put_ship(edit state, id, Ship { ..fleets.ship(0, crossing: 30), is_emergency: true })
+  add_revision(edit state, id, passages)
+}
+
+test "only the center revises a round, which may leave a ship with no time" {
+  (closed, passages) = (with_closed_round(), [unpaid("c", 100), unpaid("a", 140)])
+  expect refusal(closed, "center", closing, state => revise(edit state, "c", passages)) == ""
+  for other in ["ann", ""] {
+    expect refusal(closed, other, closing, state => revise(edit state, "c", passages))
+      == "only the center runs rounds"
+  }
+}
+
+test "a revision is added to what a closed round has, and changes none of it" {
+  var revised = with_closed_round()
+  revise(edit revised, "c", [unpaid("c", 100)])
+  (rule, tampering) = ("a closed round only gains a revision", each(0..4))
+  expect rule == refusal(revised, "center", closing, state => {
+    revise(edit state, "d", [unpaid("c", 100), unpaid("d", 140)])
+    _ = state.rounds.update("r", round => match tampering {
+      0 => round.passages = [unpaid("a", 100), unpaid("b", 150)]
+      1 => round.revisions[0].passages.push(unpaid("a", 140))
+      2 => round.revisions.clear()
+      else => round.closes_at += 1s
+    })
+  })
+
+  expect rule == refusal(with_open_round(), "center", closing, state => {
+    settle(edit state, [("a", 0)])
+    revise(edit state, "c", [unpaid("c", 100)])
+  })
+}
+
+test "only a new emergency revises a round, and nothing else of any ship changes" {
+  var closed = with_closed_round()
+  (rule, passages) = ("only a new emergency revises a round", [unpaid("b", 100)])
+  expect refusal(closed, "center", closing, state => revise(edit state, "b", passages)) == ""
+  expect refusal(closed, "center", closing, state => add_revision(edit state, "b", passages))
+    == rule
+  expect rule == refusal(closed, "center", closing, state => {
+    put_ship(edit state, "b", fleets.emergency(0))
+    add_revision(edit state, "b", passages)
+  })
+
+  expect ships_rule == refusal(closed, "center", closing, state => {
+    put_ship(edit state, "a", fleets.emergency(0))
+    revise(edit state, "b", passages)
+  })
+
+  revise(edit closed, "b", passages)
+  expect refusal(closed, "center", closing, state => revise(edit state, "b", passages)) == rule
+}
+
+test "a revision only delays ships that are waiting" {
+  var closed = with_closed_round()
+  (rule, entering) = ("a revision only delays ships that are waiting", closing + 10m)
+  for id in ["a", "c"] {
+    passages = [unpaid(id, 150)]
+    expect refusal(closed, "center", entering - 1s, state => revise(edit state, id, passages)) == ""
+    expect refusal(closed, "center", entering, state => revise(edit state, id, passages)) == rule
+  }
+
+  earlier = [unpaid("c", 100), unpaid("b", 149)]
+  expect refusal(closed, "center", closing, state => revise(edit state, "c", earlier)) == rule
+
+  // An earlier emergency is moved, and then a held-over ship comes back.
+  revise(edit closed, "c", [unpaid("c", 120)])
+  for others in [[unpaid("c", 121), unpaid("d", 160)], [unpaid("c", 120), unpaid("b", 160)]] {
+    expect refusal(closed, "center", closing, state => revise(edit state, "d", others)) == rule
+  }
+}
+
+test "a revision's own payments balance, and it sends nobody to a time that has gone by" {
+  closed = with_closed_round()
+  paid = [unpaid("c", 100), Passage { ..unpaid("a", 140), payment: 1 }]
+  expect refusal(closed, "center", closing, state => revise(edit state, "c", paid))
+    == "each ship gets one passage, and the payments balance"
+  late = [Passage { ..unpaid("c", 100), baseline: 101 }]
+  expect refusal(closed, "center", closing + 1m, state => revise(edit state, "c", late))
+    == "a time that has gone by isn't traded"
+}
+
+test "a round's revisions are limited, and their ships don't count toward its own" {
+  var full = with_closed_round()
+  for i in 2..max_ships { put_ship(edit full, "{i}", fleets.ship(0)) }
+  for i in 1..max_revisions { revise(edit full, "e{i}", []) }
+  expect refusal(full, "center", closing, state => revise(edit state, "last", [])) == ""
+  revise(edit full, "last", [])
+  expect refusal(full, "center", closing, state => revise(edit state, "more", []))
+    == "a round's revisions are limited"
 }
