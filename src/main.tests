@@ -5,8 +5,8 @@ import server/request_search
 import server/scenarios { TestClient, anonymous, kill, power_loss, start, wait }
 import server/two_worlds { Worlds }
 import ./scenes {
-  Port, as_emergency, at, center_settings, log_in, new_round, new_ship, on_tides, open_port,
-  open_round, sign_up, state_cost,
+  Port, as_emergency, at, center_settings, history_of, log_in, new_round, new_ship, on_tides,
+  open_port, open_round, sign_up, state_cost,
 }
 
 with scenarios
@@ -270,6 +270,8 @@ test "at closing each agent gets a passage, and a charge or compensation" {
     (aurora, borealis) = enter_pair(port)
     wait(119m)
     expect port.ann.get(aurora).json_at("passage") == "null"
+    expect history_of(port.ann.get(aurora)) == []
+      and port.ann.get(port.round).int_at("revision") == 0
 
     wait(2m)
     expect port.ann.get(port.round).json_at("is_closed") == "true"
@@ -279,6 +281,7 @@ test "at closing each agent gets a passage, and a charge or compensation" {
     expect shown.text_at("arrival_order_enters_at") == at("13:00")
     expect shown.text_at("passage.leaves_at") == at("12:50")
     expect shown.int_at("passage.charge_cents") == 500_00
+    expect history_of(shown) == ["0 13:00 12:00 50000 0"]
     expect port.center.get("{aurora}/cost").status() == 404
   })
 }

@@ -35,6 +35,7 @@ pub data RoundResponse is Json {
   ends_at: Moment,
   gap_minutes: Int,
   is_closed: Bool,
+  revision: Int,
 }
 
 fn response_for(id: Str, round: Round) -> RoundResponse {
@@ -45,6 +46,7 @@ fn response_for(id: Str, round: Round) -> RoundResponse {
     ends_at: minutes.to_moment(round.channel.until),
     gap_minutes: round.channel.gap,
     is_closed: round.is_closed(),
+    revision: round.revisions.size,
   }
 }
 

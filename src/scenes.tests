@@ -92,6 +92,21 @@ pub fn Port.outcome_seen_by(self, client: TestClient) -> List<Text> {
   List.filled_by(reply.int_at("ships.size"), i => {
     passage = "ships.{i}.passage"
     cents = reply.int_at("{passage}.compensation_cents") - reply.int_at("{passage}.charge_cents")
-    "{reply.text_at("ships.{i}.name")} {reply.text_at("{passage}.enters_at")[11..16]} {cents}"
+    "{reply.text_at("ships.{i}.name")} {clock_at(reply, "{passage}.enters_at")} {cents}"
+  })
+}
+
+// A time as in "12:30", or "null".
+pub fn clock_at(reply: Reply, path: Str) -> Text {
+  if reply.json_at(path) == "null" { "null" } else { reply.text_at(path)[11..16] }
+}
+
+// Each item's revision, baseline, entry, charge and compensation, as in "0 13:00 12:00 500 0".
+pub fn history_of(ship: Reply) -> List<Text> {
+  List.filled_by(ship.int_at("history.size"), i => {
+    item = "history.{i}"
+    times = "{clock_at(ship, "{item}.baseline_enters_at")} {clock_at(ship, "{item}.enters_at")}"
+    cents = "{ship.int_at("{item}.charge_cents")} {ship.int_at("{item}.compensation_cents")}"
+    "{ship.int_at("{item}.revision")} {times} {cents}"
   })
 }

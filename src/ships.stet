@@ -6,8 +6,9 @@ import unicode
 import server/http { Created, Reply, Request, Response, SignedIn, Staff }
 import server/verbs { Verbs }
 import ./access
+import ./history { Step }
 import ./minutes { Minute, WholeMinute }
-import ./state { center_role, database, Entry, Passage, Round, ShipName, State }
+import ./state { center_role, database, Entry, Round, ShipName, State }
 import ./timetable { Crossing, Ship, Window }
 
 pub fn add_routes(edit router: http.Router<Text>) {
@@ -93,29 +94,65 @@ fn details_of(entry: Entry) -> Details {
   }
 }
 
-// At most one of the two amounts is above 0.
+// A ship's latest times, which a held-over ship lacks, and its net amount. At most one of the two
+// amounts is above 0.
 data PassageResponse {
-  enters_at: Moment,
-  leaves_at: Moment,
+  enters_at: Moment?,
+  leaves_at: Moment?,
   charge_cents: Int,
   compensation_cents: Int,
 }
 
-spec fn PassageResponse.shows(self, ship: Ship, passage: Passage) -> Bool {
-  @enters_at.seconds() == 60 * passage.start
-    and @leaves_at.seconds() == 60 * (passage.start + ship.crossing)
-    and @compensation_cents - @charge_cents == passage.payment
-    and min(@compensation_cents, @charge_cents) == 0
+spec fn shows_time(shown: Moment?, stored: Minute?, later_by: Int) -> Bool {
+  minute = stored else return shown is none
+  shown is some(moment) and moment.seconds() == 60 * (minute + later_by)
 }
 
-fn passage_response(ship: Ship, passage: Passage) -> PassageResponse {
-  claim result.shows(ship, passage)
+spec fn shows_amount(charge: Int, compensation: Int, payment: Int) -> Bool {
+  compensation - charge == payment and min(compensation, charge) == 0
+}
+
+spec fn PassageResponse.shows(self, ship: Ship, start: Minute?, payment: Int) -> Bool {
+  shows_time(@enters_at, start, 0)
+    and shows_time(@leaves_at, start, ship.crossing)
+    and shows_amount(@charge_cents, @compensation_cents, payment)
+}
+
+fn passage_response(ship: Ship, start: Minute?, payment: Int) -> PassageResponse {
+  claim result.shows(ship, start, payment)
 
   PassageResponse {
-    enters_at: minutes.to_moment(passage.start),
-    leaves_at: minutes.to_moment(passage.start + ship.crossing),
-    charge_cents: max(-passage.payment, 0),
-    compensation_cents: max(passage.payment, 0),
+    enters_at: start.map(minute => minutes.to_moment(minute)),
+    leaves_at: start.map(minute => minutes.to_moment(minute + ship.crossing)),
+    charge_cents: max(-payment, 0),
+    compensation_cents: max(payment, 0),
+  }
+}
+
+data StepResponse {
+  revision: Int,
+  baseline_enters_at: Moment?,
+  enters_at: Moment?,
+  charge_cents: Int,
+  compensation_cents: Int,
+}
+
+spec fn StepResponse.shows(self, step: Step) -> Bool {
+  @revision == step.revision
+    and shows_time(@baseline_enters_at, step.baseline, 0)
+    and shows_time(@enters_at, step.start, 0)
+    and shows_amount(@charge_cents, @compensation_cents, step.payment)
+}
+
+fn step_response(step: Step) -> StepResponse {
+  claim result.shows(step)
+
+  StepResponse {
+    revision: step.revision,
+    baseline_enters_at: step.baseline.map(minute => minutes.to_moment(minute)),
+    enters_at: step.start.map(minute => minutes.to_moment(minute)),
+    charge_cents: max(-step.payment, 0),
+    compensation_cents: max(step.payment, 0),
   }
 }
 
@@ -125,29 +162,42 @@ pub data ShipResponse {
   details: format.Flat<Details>,
   arrival_order_enters_at: Moment,
   passage: PassageResponse?,
+  history: List<StepResponse>,
 }
 
 ShipResponse is Json { writes_null = true }
 
-// A ship with its time under arrival order and, once its round has closed, its passage.
-data Placed { id: Text, entry: Entry, baseline: Minute, passage: Passage? }
+// A ship with its time under arrival order and, once its round has closed, its history.
+data Placed { id: Text, entry: Entry, baseline: Minute, steps: List<Step> }
 
 fn Placed.response(self) -> ShipResponse {
+  payment = @steps.sum(step => step.payment)
   ShipResponse {
     id: @id,
     agent: @entry.agent_name,
     details: format.Flat(details_of(@entry)),
     arrival_order_enters_at: minutes.to_moment(@baseline),
-    passage: @passage.map(passage => passage_response(@entry.ship, passage)),
+    passage: @steps.last().map(step => passage_response(@entry.ship, step.start, payment)),
+    history: @steps.map(step => step_response(step)),
   }
 }
 
-// The reply has this stored passage, and the baseline that it's judged against.
-spec fn ShipResponse.shows(self, ship: Ship, passage: Passage) -> Bool {
-  @id == passage.ship_id
-    and @arrival_order_enters_at.seconds() == 60 * passage.baseline
+// Sort by this to list ships by their latest times, and then the held-over ones as they were
+// entered.
+fn Placed.rank(self) -> (Bool, Minute, Text) {
+  start = @steps.last()?.start else return (true, 0, @id)
+  (false, start, @id)
+}
+
+// The reply has these steps, the last one's times, their net amount and the first one's baseline.
+spec fn ShipResponse.shows(self, ship: Ship, steps: [Step]) -> Bool {
+  steps.size > 0
+    and steps[0].baseline is some(baseline)
+    and @arrival_order_enters_at.seconds() == 60 * baseline
     and @passage is some(shown)
-    and shown.shows(ship, passage)
+    and shown.shows(ship, steps[steps.size - 1].start, steps.sum(step => step.payment))
+    and @history.size == steps.size
+    and every i, step in steps { @history[i].shows(step) }
 }
 
 // If a ship has no passage, this names it in a 409, which undoes the edit that stranded it.
@@ -164,21 +214,23 @@ fn arrival_order(round: Round, line: [(Text, Entry)]) -> List<Minute> {
 // An open round's ships are in arrival order, and a closed round's in order of passage.
 fn placed_ships(state: State, round_id: Str) -> List<Placed> {
   round = error.found(state.rounds.get(round_id))
-  if round.passages is some(passages) {
-    return passages.sorted_by(passage => passage.start).map(passage => {
-      id = passage.ship_id
-      entry = state.ships.get((round_id, id)) else panic("a closed round keeps its ships")
-      Placed { id, entry, baseline: passage.baseline, passage }
+  line = state.line(round_id)
+  if round.is_closed() {
+    placed = line.map(((id, entry)) => {
+      steps = history.steps_of(round, id)
+      baseline = steps.first()?.baseline else panic("closing or a revision gave each ship a time")
+      Placed { id, entry, baseline, steps }
     })
+
+    return placed.sorted_by(each => each.rank())
   }
 
-  line = state.line(round_id)
   starts = arrival_order(round, line)
   List.filled_by(line.size, i => Placed {
     id: line[i].0,
     entry: line[i].1,
     baseline: starts[i],
-    passage: none,
+    steps: [],
   })
 }
 
@@ -259,11 +311,11 @@ pub fn ships_for(state: State, caller: SignedIn<Text>, round_id: Str) -> List<Sh
     every shown in result { is_true_for(state, caller, round_id, shown) }
   }
 
-  // After closing, the center gets every passage, and an agent each of theirs.
-  claim if state.rounds.row(round_id)?.passages is some(passages) {
-    succeeds and every passage in passages {
-      if state.ships.row((round_id, passage.ship_id)) is some(entry) and is_for(caller, entry) {
-        any shown in result { shown.id == passage.ship_id }
+  // After closing, the center gets every ship, and an agent each of theirs.
+  claim if state.rounds.row(round_id)?.passages is not none {
+    succeeds and every ship_id: Text {
+      if state.ships.row((round_id, ship_id)) is some(entry) and is_for(caller, entry) {
+        any shown in result { shown.id == ship_id }
       }
     }
   }
@@ -280,8 +332,7 @@ pub fn ship_for(state: State, caller: SignedIn<Text>, round_id: Str, ship_id: St
   }
 
   // After closing, the center and the ship's agent are never refused its passage.
-  claim if state.rounds.row(round_id)?.passages is some(passages)
-      and passages.any(passage => passage.ship_id == ship_id)
+  claim if state.rounds.row(round_id)?.passages is not none
       and state.ships.row((round_id, ship_id)) is some(entry)
       and is_for(caller, entry) {
     succeeds
@@ -314,6 +365,7 @@ spec fn is_true_for(
     return false
   }
 
-  passages = state.rounds.row(round_id)?.passages else return shown.passage is none
-  any passage in passages { shown.shows(entry.ship, passage) }
+  round = state.rounds.row(round_id) else return false
+  if round.passages is none { return shown.passage is none and shown.history.size == 0 }
+  shown.shows(entry.ship, history.steps_of(round, shown.id))
 }
