@@ -13,23 +13,27 @@ import server/saved_state
 import ./accounts
 import ./closing
 import ./costs
+import ./emergencies
 import ./privacy
+import ./revising
 import ./rounds
 import ./ships
 import ./state { center_role, database, State }
 
-// A stored cost is only unsealed for the agent who stated it, and to close its round.
+// A stored cost is only unsealed for the agent who stated it, and to close or revise its round.
 claim never uses private_rows.read_as except [State.own_cost, State.unseal]
-claim never uses State.unseal except [closing.close]
+claim never uses State.unseal except [closing.close, revising.revise]
 
-// No other route may close a copy of a round, to see how it would come out.
+// No other route may close or revise a copy of a round, to see how it would come out.
 claim never uses closing.close except [closing.close_if_due, rounds.close_early]
+claim never uses revising.revise except [emergencies.enter]
 
 fn add_routes(edit router: http.Router<Text>) {
   accounts.add_routes(edit router)
   rounds.add_routes(edit router)
   ships.add_routes(edit router)
   costs.add_routes(edit router)
+  emergencies.add_routes(edit router)
   closing.add_job(edit router)
   router.health("/healthz", () => true)
 }

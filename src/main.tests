@@ -2,11 +2,11 @@
 import tasks
 import server/access_test { Customer }
 import server/request_search
-import server/scenarios { TestClient, anonymous, kill, power_loss, start, wait }
+import server/scenarios { Reply, TestClient, anonymous, kill, power_loss, start, wait }
 import server/two_worlds { Worlds }
 import ./scenes {
   Port, as_emergency, at, center_settings, history_of, log_in, new_round, new_ship, on_tides,
-  open_port, open_round, sign_up, state_cost,
+  open_morning_port, open_port, open_round, sign_up, state_cost,
 }
 
 with scenarios
@@ -437,6 +437,106 @@ test "a ship is entered once for each idempotency key" {
   })
 }
 
+// The round in README.md, still open. Returns it, and the paths of Aurora and Borealis.
+fn example_round() -> (Port, Text, Text) {
+  port = open_morning_port()
+  aurora = port.enter("Aurora", "ann", "03:00")
+  borealis = port.enter("Borealis", "bo", "04:00", on_tides([("05:30", "09:00")]))
+  expect state_cost(port.ann, aurora, 100_00).status() == 204
+  expect state_cost(port.bo, borealis, 900_00).status() == 204
+  (port, aurora, borealis)
+}
+
+fn conflict_in(reply: Reply) -> Text {
+  expect reply.status() == 409
+  reply.text_at("error")
+}
+
+test "a new emergency goes first, and the others make room unpaid" {
+  with_server(() => {
+    (port, _, borealis) = example_round()
+    port.close()
+    mercy = port.try_emergency("Mercy", "ann", "06:00")
+    expect mercy.status() == 201 and mercy.json_at("is_emergency") == "true"
+    expect history_of(mercy) == ["1 06:00 06:00 0 0"]
+    expect port.outcome_seen_by(port.center)
+      == ["Mercy 06:00 0", "Borealis 07:00 -50000", "Aurora 08:00 50000"]
+    expect port.revision() == 1
+    expect port.queue_seen_by(port.center) == ["Mercy 06:00", "Borealis 07:00", "Aurora 06:00"]
+    expect history_of(port.bo.get(borealis)) == ["0 07:00 06:00 50000 0", "1 07:00 07:00 0 0"]
+
+    path = "{port.round}/ships/{mercy.text_at("id")}"
+    expect port.outcome_seen_by(port.ann) == ["Mercy 06:00 0", "Aurora 08:00 50000"]
+    expect port.outcome_seen_by(port.bo) == ["Borealis 07:00 -50000"]
+    expect port.ann.get(path).body == mercy.body and port.bo.get(path).status() == 404
+    expect conflict_in(state_cost(port.ann, path, 500)) == "closed"
+  })
+}
+
+test "ships that made room trade from their baselines" {
+  with_server(() => {
+    port = open_morning_port()
+    (aurora, borealis) =
+      (port.enter("Aurora", "ann", "06:00"), port.enter("Borealis", "bo", "07:00"))
+    _ = state_cost(port.ann, aurora, 100_00)
+    _ = state_cost(port.bo, borealis, 900_00)
+    port.close()
+    expect port.outcome_seen_by(port.center) == ["Aurora 06:00 0", "Borealis 07:00 0"]
+    _ = port.try_emergency("Mercy", "ann", "06:00")
+    expect port.outcome_seen_by(port.center)
+      == ["Mercy 06:00 0", "Borealis 07:00 -50000", "Aurora 08:00 50000"]
+    expect history_of(port.bo.get(borealis)) == ["0 07:00 07:00 0 0", "1 08:00 07:00 50000 0"]
+    expect history_of(port.ann.get(aurora)) == ["0 06:00 06:00 0 0", "1 07:00 08:00 0 50000"]
+  })
+}
+
+test "a ship that needs its tide keeps it, and one that doesn't goes round it" {
+  with_server(() => {
+    port = open_morning_port()
+    _ = port.enter("Aurora", "ann", "03:00")
+    borealis = port.enter("Borealis", "bo", "03:00", on_tides([("07:00", "08:00")]))
+    port.close()
+    _ = port.try_emergency("Mercy", "ann", "06:00")
+    expect port.outcome_seen_by(port.center)
+      == ["Mercy 06:00 0", "Borealis 07:00 0", "Aurora 08:00 0"]
+    expect history_of(port.bo.get(borealis)) == ["0 07:00 07:00 0 0"]
+  })
+}
+
+test "a refused emergency changes nothing, and a repeated one makes one revision" {
+  with_server(() => {
+    (port, _, _) = example_round()
+    expect conflict_in(port.try_emergency("Mercy", "ann", "06:00")) == "not_closed"
+    port.close()
+    closed = port.center.get("{port.round}/ships").body
+    expect Port { ..port, center: port.ann }.try_emergency("Mercy", "ann", "06:00").status() == 403
+    expect Port { ..port, round: "/rounds/no" }.try_emergency("Mercy", "ann", "06:00").status()
+      == 404
+    expect conflict_in(port.try_emergency("aurora", "ann", "19:01")) == "duplicate_ship"
+    late = port.try_emergency("Mercy", "ann", "19:01")
+    expect conflict_in(late) == "no_passage" and late.text_at("ship") == "Mercy"
+    for (name, agent, more) in [
+      (" ", "ann", ""),
+      ("Mercy", "nobody", ""),
+      ("Mercy", "center", ""),
+      ("Mercy", "ann", as_emergency),
+      ("Mercy", "ann", on_tides([])),
+      ("Mercy", "ann", on_tides([("14:00", "13:00")])),
+    ] {
+      expect port.try_emergency(name, agent, "06:00", more).status() == 400
+    }
+
+    expect port.revision() == 0 and port.center.get("{port.round}/ships").body == closed
+
+    retrying = Port { ..port, center: port.center.with_header("idempotency-key", "k") }
+    first = retrying.try_emergency("Mercy", "ann", "19:00")
+    expect retrying.try_emergency("Mercy", "ann", "19:00").body == first.body
+    expect port.revision() == 1
+    expect port.outcome_seen_by(port.center)
+      == ["Borealis 06:00 -50000", "Aurora 07:00 50000", "Mercy 19:00 0"]
+  })
+}
+
 // This runs in two worlds, and Ann states a cost in only one. Then the others try every route, and
 // the test fails if they're sent anything different. Bo states no cost, so no payment can tell.
 test "nobody else can tell whether Ann has stated a cost" {
@@ -537,6 +637,7 @@ fn set_up_customer(name: Str) -> Customer {
       "POST /rounds",
       "DELETE /rounds/:round_id",
       "POST /rounds/:round_id/close",
+      "POST /rounds/:round_id/emergencies",
       "POST /rounds/:round_id/ships",
       "PATCH /rounds/:round_id/ships/:ship_id",
       "DELETE /rounds/:round_id/ships/:ship_id",

@@ -28,6 +28,11 @@ pub fn turn_from(previous: Minute, ship_id: Str, ship: Ship, now: Minute) -> Tur
 
 fn Turn.rank(self) -> (Int, Minute) { (Int(@group), @earliest) }
 
+pub fn Turn.makes_room(self) -> Bool { @group is :tidal | :rest }
+
+// Sort by this to put the ships that make room back in arrival order.
+pub fn Turn.place_in_line(self) -> (Minute, Text) { (@ship.arrives, @ship_id) }
+
 // The ship as if it arrived no sooner than `earliest`, which keeps it from any time before that.
 pub fn Turn.waiting_ship(self) -> Ship { Ship { ..@ship, arrives: max(@ship.arrives, @earliest) } }
 

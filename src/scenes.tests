@@ -52,8 +52,16 @@ pub fn on_tides(tides: [(Str, Str)]) -> Text {
   `,"tide_windows":[` + windows.join(",") + "]"
 }
 
-// An open round, its path, and two agents.
-pub data Port { center: TestClient, ann: TestClient, bo: TestClient, round: Text }
+const first_day = "2027-03-01"
+
+// A round, its path and day, and two agents.
+pub data Port {
+  center: TestClient,
+  ann: TestClient,
+  bo: TestClient,
+  round: Text,
+  day: Text = first_day,
+}
 
 pub fn open_port() -> Port {
   center = log_in("center")
@@ -65,8 +73,25 @@ pub fn open_port() -> Port {
   }
 }
 
+// Its round runs from 06:00 to 20:00 on the next day, with gaps of 10 minutes.
+pub fn open_morning_port() -> Port {
+  (center, day) = (log_in("center"), "2027-03-02")
+  terms = new_round(at("05:00"), at("06:00"), at("20:00")).replace(first_day, day)
+  round = "/rounds/{center.post("/rounds", terms).text_at("id")}"
+  Port { center, ann: sign_up("ann"), bo: sign_up("bo"), round, day }
+}
+
+pub fn Port.close(self) { expect @center.post("{@round}/close", "").status() == 200 }
+
+pub fn Port.revision(self) -> Int { @center.get(@round).int_at("revision") }
+
 pub fn Port.try_enter(self, name: Str, agent: Str, arrives: Str, more: Str = "") -> Reply {
-  @center.post("{@round}/ships", new_ship(name, agent, arrives, more))
+  @center.post("{@round}/ships", new_ship(name, agent, arrives, more).replace(first_day, @day))
+}
+
+pub fn Port.try_emergency(self, name: Str, agent: Str, arrives: Str, more: Str = "") -> Reply {
+  body = new_ship(name, agent, arrives, more).replace(first_day, @day)
+  @center.post("{@round}/emergencies", body)
 }
 
 // Returns the new ship's path.

@@ -29,7 +29,8 @@ pub fn State.own_cost(self, caller: SignedIn<Text>, round_id: Str, ship_id: Str)
   try stored.read(private_rows.read_as(caller.id))
 }
 
-// main.stet lets only closing call this, so that no route can show a cost or try one out.
+// main.stet lets only closing and revising call this, so that no route can show a cost or try one
+// out.
 pub fn State.unseal(self, round_id: Str, ship_ids: [Text]) -> List<HourlyCost?> {
   claim result.size == ship_ids.size
   claim every i, id in ship_ids { result[i] == @stated_cost(round_id, id) }

@@ -4,6 +4,7 @@ import format
 import json { Json }
 import unicode
 import server/http { Created, Reply, Request, Response, SignedIn, Staff }
+import server/saved_state { Tx }
 import server/verbs { Verbs }
 import ./access
 import ./history { Step }
@@ -19,13 +20,13 @@ pub fn add_routes(edit router: http.Router<Text>) {
   router.write("DELETE /rounds/:round_id/ships/:ship_id", withdraw)
 }
 
-data TideWindow is Json { from: WholeMinute, until: WholeMinute }
+pub data TideWindow is Json { from: WholeMinute, until: WholeMinute }
 
 // An empty list is refused, since it could mean either that any tide will do or that none will.
-type TideWindows = List<TideWindow> where 1 <= it.size <= 64
+pub type TideWindows = List<TideWindow> where 1 <= it.size <= 64
 
 // What the center says of a ship, and may later amend.
-data Details is Json {
+pub data Details is Json {
   name: ShipName,
   arrives_at: WholeMinute,
   passage_minutes: Crossing,
@@ -96,7 +97,7 @@ fn details_of(entry: Entry) -> Details {
 
 // A ship's latest times, which a held-over ship lacks, and its net amount. At most one of the two
 // amounts is above 0.
-data PassageResponse {
+pub data PassageResponse {
   enters_at: Moment?,
   leaves_at: Moment?,
   charge_cents: Int,
@@ -129,7 +130,7 @@ fn passage_response(ship: Ship, start: Minute?, payment: Int) -> PassageResponse
   }
 }
 
-data StepResponse {
+pub data StepResponse {
   revision: Int,
   baseline_enters_at: Moment?,
   enters_at: Moment?,
@@ -234,35 +235,35 @@ fn placed_ships(state: State, round_id: Str) -> List<Placed> {
   })
 }
 
-// The reply for a ship that has just been put in its round. A refusal here undoes that.
-fn confirm(state: State, round_id: Str, ship_id: Str, name: Str) -> ShipResponse {
+pub fn require_own_name(state: State, round_id: Str, ship_id: Str, name: Str) {
   key = unicode.name_key(name)
   if state.line(round_id)
       .any(((id, other)) => id != ship_id and unicode.name_key(other.name) == key) {
     fail error.conflict("the round already has a ship of that name", code: "duplicate_ship")
   }
+}
 
+// The reply for a ship that has just been put in its round. A refusal here undoes that.
+pub fn confirm(state: State, round_id: Str, ship_id: Str) -> ShipResponse {
   ships = placed_ships(state, round_id)
   placed = ships.first_where(each => each.id == ship_id) else panic("the ship has just been put")
   placed.response()
 }
 
+pub fn new_entry(tx: Tx, agent_name: Str, details: Details) -> Entry {
+  agent = error.check_field("agent", tx.members.by_name(agent_name), "has no account")
+  error.check(agent.role < center_role, "the center can't be a ship's agent")
+  Entry { name: details.name, agent_id: agent.id, agent_name: agent.name, ship: details.ship() }
+}
+
 fn enter(center: Staff<Text>, request: Request, round_id: Str, new: NewShip) -> Response {
   database.write(request, center, (state, tx) => {
     _ = state.open_round(round_id, tx.now)
-    agent = error.check_field("agent", tx.members.by_name(new.agent), "has no account")
-    error.check(agent.role < center_role, "the center can't be a ship's agent")
-    details = new.details.value
-    entry = Entry {
-      name: details.name,
-      agent_id: agent.id,
-      agent_name: agent.name,
-      ship: details.ship(),
-    }
-
+    entry = new_entry(tx, new.agent, new.details.value)
     ship_id = tx.new_id()
     state.ships.insert((round_id, ship_id), entry)
-    Created(confirm(state, round_id, ship_id, details.name)).respond()
+    require_own_name(state, round_id, ship_id, new.details.value.name)
+    Created(confirm(state, round_id, ship_id)).respond()
   })
 }
 
@@ -279,7 +280,8 @@ fn amend(
     details = patch.applied_to(details_of(entry))
     amended = Entry { ..entry, name: details.name, ship: details.ship() }
     state.ships.put((round_id, ship_id), amended)
-    http.json_of(200, confirm(state, round_id, ship_id, details.name))
+    require_own_name(state, round_id, ship_id, details.name)
+    http.json_of(200, confirm(state, round_id, ship_id))
   })
 }
 

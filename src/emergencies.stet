@@ -1,0 +1,53 @@
+// The routes by which the center takes an emergency after closing.
+import error
+import json { Json }
+import server/http { Created, Reply, Request, Response, Staff }
+import server/verbs { Verbs }
+import ./minutes { WholeMinute }
+import ./revising
+import ./ships { Details, TideWindows }
+import ./state { database, ShipName, State }
+import ./timetable { Crossing }
+
+pub fn add_routes(edit router: http.Router<Text>) {
+  // A revision is as much work as closing.
+  router.with(http.Options { cpu: 2s }, group => {
+    group.write("POST /rounds/:round_id/emergencies", enter)
+  })
+}
+
+data NewEmergency is Json {
+  name: ShipName,
+  agent: Text,
+  arrives_at: WholeMinute,
+  passage_minutes: Crossing,
+  tide_windows: TideWindows? = none,
+}
+
+fn NewEmergency.details(self) -> Details {
+  Details {
+    name: @name,
+    arrives_at: @arrives_at,
+    passage_minutes: @passage_minutes,
+    tide_windows: @tide_windows,
+    is_emergency: true,
+  }
+}
+
+fn require_closed(state: State, round_id: Str) {
+  if not error.found(state.rounds.get(round_id)).is_closed() {
+    fail error.conflict("the round hasn't closed", code: "not_closed")
+  }
+}
+
+fn enter(center: Staff<Text>, request: Request, round_id: Str, new: NewEmergency) -> Response {
+  database.write(request, center, (state, tx) => {
+    require_closed(state, round_id)
+    entry = ships.new_entry(tx, new.agent, new.details())
+    ship_id = tx.new_id()
+    state.ships.insert((round_id, ship_id), entry)
+    ships.require_own_name(state, round_id, ship_id, new.name)
+    revising.revise(edit state, round_id, ship_id, minutes.current(tx.now))
+    Created(ships.confirm(state, round_id, ship_id)).respond()
+  })
+}
