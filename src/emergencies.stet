@@ -6,13 +6,14 @@ import server/verbs { Verbs }
 import ./minutes { WholeMinute }
 import ./revising
 import ./ships { Details, TideWindows }
-import ./state { database, ShipName, State }
+import ./state { database, passage_of, Round, ShipName, State }
 import ./timetable { Crossing }
 
 pub fn add_routes(edit router: http.Router<Text>) {
   // A revision is as much work as closing.
   router.with(http.Options { cpu: 2s }, group => {
     group.write("POST /rounds/:round_id/emergencies", enter)
+    group.write("POST /rounds/:round_id/ships/:ship_id/emergency", declare)
   })
 }
 
@@ -34,20 +35,39 @@ fn NewEmergency.details(self) -> Details {
   }
 }
 
-fn require_closed(state: State, round_id: Str) {
-  if not error.found(state.rounds.get(round_id)).is_closed() {
+fn closed_round(state: State, round_id: Str) -> Round {
+  round = error.found(state.rounds.get(round_id))
+  if not round.is_closed() {
     fail error.conflict("the round hasn't closed", code: "not_closed")
   }
+
+  round
 }
 
 fn enter(center: Staff<Text>, request: Request, round_id: Str, new: NewEmergency) -> Response {
   database.write(request, center, (state, tx) => {
-    require_closed(state, round_id)
+    _ = closed_round(state, round_id)
     entry = ships.new_entry(tx, new.agent, new.details())
     ship_id = tx.new_id()
     state.ships.insert((round_id, ship_id), entry)
     ships.require_own_name(state, round_id, ship_id, new.name)
     revising.revise(edit state, round_id, ship_id, minutes.current(tx.now))
     Created(ships.confirm(state, round_id, ship_id)).respond()
+  })
+}
+
+fn declare(center: Staff<Text>, request: Request, round_id: Str, ship_id: Str) -> Response {
+  database.write(request, center, (state, tx) => {
+    (round, now) = (closed_round(state, round_id), minutes.current(tx.now))
+    var entry = error.found(state.ships.get((round_id, ship_id)))
+    has_entered = passage_of(ship_id, round.latest()) is some(passage) and passage.start <= now
+    if entry.ship.is_emergency or has_entered {
+      fail error.conflict("the ship is already an emergency, or has entered", code: "not_waiting")
+    }
+
+    entry.ship.is_emergency = true
+    state.ships.put((round_id, ship_id), entry)
+    revising.revise(edit state, round_id, ship_id, now)
+    http.json_of(200, ships.confirm(state, round_id, ship_id))
   })
 }

@@ -26,7 +26,7 @@ claim never uses State.unseal except [closing.close, revising.revise]
 
 // No other route may close or revise a copy of a round, to see how it would come out.
 claim never uses closing.close except [closing.close_if_due, rounds.close_early]
-claim never uses revising.revise except [emergencies.enter]
+claim never uses revising.revise except [emergencies.enter, emergencies.declare]
 
 fn add_routes(edit router: http.Router<Text>) {
   accounts.add_routes(edit router)

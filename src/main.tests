@@ -503,11 +503,111 @@ test "a ship that needs its tide keeps it, and one that doesn't goes round it" {
   })
 }
 
+test "emergencies keep their times and amounts, and a ship with no tide left is held over" {
+  with_server(() => {
+    (port, aurora, borealis) = example_round()
+    port.close()
+    _ = port.try_emergency("Mercy", "ann", "06:00")
+    declared = port.declare(aurora)
+    expect declared.status() == 200 and declared.json_at("is_emergency") == "true"
+    expect port.outcome_seen_by(port.center)
+      == ["Mercy 06:00 0", "Aurora 07:00 50000", "Borealis 08:00 -50000"]
+    expect conflict_in(port.declare(aurora)) == "not_waiting" and port.revision() == 2
+
+    _ = port.try_emergency("Nadir", "bo", "05:00")
+    expect port.outcome_seen_by(port.center)
+      == ["Mercy 06:00 0", "Aurora 07:00 50000", "Nadir 08:00 0", "Borealis null -50000"]
+    held = port.bo.get(borealis)
+    expect held.json_at("passage.leaves_at") == "null"
+    expect history_of(held)
+      == ["0 07:00 06:00 50000 0", "1 07:00 07:00 0 0", "2 08:00 08:00 0 0", "3 null null 0 0"]
+    refused = port.declare(borealis)
+    expect conflict_in(refused) == "no_passage" and refused.text_at("ship") == "Borealis"
+
+    listed = port.center.get("{port.round}/ships").body
+    power_loss()
+    start([])
+    expect port.center.get("{port.round}/ships").body == listed and port.revision() == 3
+  })
+}
+
+test "a ship that has entered keeps its time, and can't be declared an emergency" {
+  past_six = each(0m, 20m)
+  with_server(() => {
+    (port, _, borealis) = example_round()
+    port.close()
+    wait(21h + past_six)
+    expect conflict_in(port.declare(borealis)) == "not_waiting"
+    expect history_of(port.try_emergency("Mercy", "ann", "06:10")) == ["1 07:00 07:00 0 0"]
+    expect port.outcome_seen_by(port.center)
+      == ["Borealis 06:00 -50000", "Mercy 07:00 0", "Aurora 08:00 50000"]
+  })
+}
+
+test "a declared ship goes first, and only those that it passes are moved" {
+  with_server(() => {
+    port = open_morning_port()
+    _ = port.enter("Aurora", "ann", "03:00")
+    (borealis, cygnus) =
+      (port.enter("Borealis", "bo", "04:00"), port.enter("Cygnus", "bo", "05:00"))
+    port.close()
+    expect history_of(port.declare(borealis)) == ["0 07:00 07:00 0 0", "1 06:00 06:00 0 0"]
+    expect port.outcome_seen_by(port.center)
+      == ["Borealis 06:00 0", "Aurora 07:00 0", "Cygnus 08:00 0"]
+    expect history_of(port.bo.get(cygnus)) == ["0 08:00 08:00 0 0"]
+  })
+}
+
+test "held-over ships are listed as they were entered, and only an emergency gets a time again" {
+  with_server(() => {
+    port = open_morning_port()
+    deep = port.enter("Deep", "ann", "04:00", on_tides([("07:00", "08:00")]))
+    _ = port.enter("Deeper", "bo", "03:00", on_tides([("06:00", "07:00")]))
+    late = port.enter("Late", "bo", "19:00")
+    last = port.enter("Last", "ann", "18:00", on_tides([("18:00", "20:00")]))
+    port.close()
+    _ = port.try_emergency("Mercy", "ann", "06:30")
+    _ = port.try_emergency("Nadir", "ann", "18:00")
+    expect port.outcome_seen_by(port.center) == [
+      "Mercy 06:30 0", "Nadir 18:00 0", "Last 19:00 0", "Deep null 0", "Deeper null 0",
+      "Late null 0",
+    ]
+
+    expect history_of(port.declare(late))
+      == ["0 19:00 19:00 0 0", "2 null null 0 0", "3 19:00 19:00 0 0"]
+    expect port.ann.get(last).json_at("passage.enters_at") == "null"
+    expect history_of(port.ann.get(deep)) == ["0 07:00 07:00 0 0", "1 null null 0 0"]
+  })
+}
+
+test "a round takes 20 revisions" {
+  with_server(() => {
+    (port, aurora, _) = example_round()
+    port.close()
+    for number in 1..=21 {
+      body = new_ship("Tug {number}", "ann", "10:00").replace(":50", ":5").replace("03-01", "03-02")
+      reply = port.center.post("{port.round}/emergencies", body)
+      expect if number <= 20 {
+        reply.status() == 201
+      } else {
+        conflict_in(reply) == "too_many_revisions"
+      }
+    }
+
+    expect conflict_in(port.declare(aurora)) == "too_many_revisions"
+    expect port.revision() == 20 and port.outcome_seen_by(port.center).size == 22
+    expect port.ann.get(aurora).json_at("is_emergency") == "false"
+  })
+}
+
 test "a refused emergency changes nothing, and a repeated one makes one revision" {
   with_server(() => {
-    (port, _, _) = example_round()
+    (port, aurora, _) = example_round()
     expect conflict_in(port.try_emergency("Mercy", "ann", "06:00")) == "not_closed"
+    expect conflict_in(port.declare(aurora)) == "not_closed"
     port.close()
+    expect port.ann.post("{aurora}/emergency", "").status() == 403
+    expect port.declare("{port.round}/ships/no").status() == 404
     closed = port.center.get("{port.round}/ships").body
     expect Port { ..port, center: port.ann }.try_emergency("Mercy", "ann", "06:00").status() == 403
     expect Port { ..port, round: "/rounds/no" }.try_emergency("Mercy", "ann", "06:00").status()
@@ -639,6 +739,7 @@ fn set_up_customer(name: Str) -> Customer {
       "POST /rounds/:round_id/close",
       "POST /rounds/:round_id/emergencies",
       "POST /rounds/:round_id/ships",
+      "POST /rounds/:round_id/ships/:ship_id/emergency",
       "PATCH /rounds/:round_id/ships/:ship_id",
       "DELETE /rounds/:round_id/ships/:ship_id",
     ],

@@ -94,6 +94,8 @@ pub fn Port.try_emergency(self, name: Str, agent: Str, arrives: Str, more: Str =
   @center.post("{@round}/emergencies", body)
 }
 
+pub fn Port.declare(self, ship: Str) -> Reply { @center.post("{ship}/emergency", "") }
+
 // Returns the new ship's path.
 pub fn Port.enter(self, name: Str, agent: Str, arrives: Str, more: Str = "") -> Text {
   "{@round}/ships/{@try_enter(name, agent, arrives, more).text_at("id")}"

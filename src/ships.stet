@@ -97,12 +97,14 @@ fn details_of(entry: Entry) -> Details {
 
 // A ship's latest times, which a held-over ship lacks, and its net amount. At most one of the two
 // amounts is above 0.
-pub data PassageResponse {
+data PassageResponse {
   enters_at: Moment?,
   leaves_at: Moment?,
   charge_cents: Int,
   compensation_cents: Int,
 }
+
+pub PassageResponse is Json { writes_null = true }
 
 spec fn shows_time(shown: Moment?, stored: Minute?, later_by: Int) -> Bool {
   minute = stored else return shown is none
@@ -130,13 +132,15 @@ fn passage_response(ship: Ship, start: Minute?, payment: Int) -> PassageResponse
   }
 }
 
-pub data StepResponse {
+data StepResponse {
   revision: Int,
   baseline_enters_at: Moment?,
   enters_at: Moment?,
   charge_cents: Int,
   compensation_cents: Int,
 }
+
+pub StepResponse is Json { writes_null = true }
 
 spec fn StepResponse.shows(self, step: Step) -> Bool {
   @revision == step.revision
