@@ -78,6 +78,8 @@ pub type State {
 
 pub State is store.Tables
 
+pub fn State.empty() -> State { State {} }
+
 // Whether a round other than `id` clashes with this channel time. No round or gap is longer than
 // `max_length`, so only those that begin nearby can.
 pub fn State.is_channel_taken(self, id: Str, channel: Channel) -> Bool {

@@ -1,0 +1,153 @@
+import server/saved_state
+import ./closing
+import ./fleets { emergency, model_allows, on_time, ship, Sketch, Small, strait }
+import ./state { Entry, Round }
+import ./timetable { Ship }
+
+fn put_ship(edit state: State, id: Str, take each: Ship) {
+  state.ships.put(("r", id), Entry { name: id, agent_id: "ann", agent_name: "ann", ship: each })
+}
+
+fn stored_ship(state: State, id: Str) -> Ship {
+  state.ships.get(("r", id))?.ship else panic("the ship is stored")
+}
+
+fn latest(state: State) -> List<Passage> {
+  round = state.rounds.get("r") else panic("the round is stored")
+  copy round.latest()
+}
+
+// The round "r", whose ships have the ids "0", "1" and so on.
+fn closed_round(channel: Channel, ships: [(Ship, HourlyCost?)]) -> State {
+  var state = State.empty(), tx = saved_state.fake_tx("", minutes.to_moment(on_time), 0)
+  state.rounds.put("r", Round { closes_at: tx.now, channel })
+  for i, (each, cost) in ships {
+    put_ship(edit state, "{i}", each)
+    if cost is some(hourly) { state.put_cost("r", "{i}", "ann", hourly) }
+  }
+
+  closing.close(edit state, edit tx, "r")
+  state
+}
+
+// Each ship's start and payment, in order of id, after an emergency that arrives at 0.
+fn after_emergency(ships: [(Ship, HourlyCost?)]) -> List<(Minute, Int)> {
+  var state = closed_round(strait, ships)
+  put_ship(edit state, "e", emergency(0))
+  revise(edit state, "r", "e", on_time)
+  latest(state).sorted_by(each => each.ship_id[..]).map(each => (each.start, each.payment))
+}
+
+// The long ship needs the first tide, so it's held over, and leaves the channel empty from 60
+// to 180.
+test "no trade takes a ship before its previous time" {
+  long = Ship { ..fleets.deep(0, [(0, 170)]), crossing: 170 }
+  expect after_emergency([(long, none), (ship(0), 900_00), (ship(0), 100_00)])
+    == [(180, 0), (240, 0), (0, 0)]
+}
+
+test "the odd cent of a revision's saving goes to the ship that arrived first" {
+  tidal = fleets.deep(60, [(60, 500)])
+  expect after_emergency([(ship(0), 900_01), (tidal, 100_00)])
+    == [(60, -500_00), (120, 500_00), (0, 0)]
+}
+
+// The ticket's steps 1 to 4, by trying every minute. It's none if the emergency has no time.
+fn model_baselines(
+  state: State,
+  channel: Channel,
+  previous: [Passage],
+  emergency_id: Str,
+  now: Minute,
+) -> Map<Text, Minute>? {
+  var placed = List<(Ship, Int)>(), baselines = Map<Text, Minute>()
+  var tidal = List<(Text, Minute)>(), rest = List<(Text, Minute)>()
+  for was in previous.sorted_by(each => each.start) {
+    if was.ship_id == emergency_id { continue }
+    other = stored_ship(state, was.ship_id)
+    if was.start <= now or other.is_emergency {
+      placed.push((other, was.start))
+      baselines[was.ship_id] = was.start
+    } else if other.tides is none {
+      rest.push((was.ship_id, was.start))
+    } else {
+      tidal.push((was.ship_id, was.start))
+    }
+  }
+
+  first: List<(Text, Minute)> = [(emergency_id, now)]
+  for (id, earliest) in first + tidal + rest {
+    next = stored_ship(state, id)
+    for start in earliest..channel.until {
+      if model_allows(channel, placed, next, start) {
+        placed.push((next, start))
+        baselines[id] = start
+        break
+      }
+    }
+  }
+
+  if baselines.has(emergency_id) { baselines } else { none }
+}
+
+// Checks a revision's trades against the ticket's promises.
+fn check_trades(state: State, channel: Channel, previous: [Passage], costs: Map<Text, Int>) {
+  var placed = List<(Ship, Int)>()
+  for passage in latest(state) {
+    each = stored_ship(state, passage.ship_id)
+    expect model_allows(channel, placed, each, passage.start)
+    placed.push((each, passage.start))
+    if costs.get(passage.ship_id) is some(cost) {
+      expect cost * (passage.start - passage.baseline) <= 60 * passage.payment
+      expect previous.any(was => was.ship_id == passage.ship_id and was.start <= passage.start)
+    } else {
+      expect passage.start == passage.baseline and passage.payment == 0
+    }
+  }
+
+  expect latest(state).sum(passage => passage.payment) == 0
+}
+
+// An emergency is a new ship, or the number of one to declare. It comes after a wait.
+test "revisions match a model that tries every minute" (
+  drawn: List<(Sketch, Small?)>,
+  emergencies: List<(Small, Sketch, Small?)>,
+) {
+  // The round ends soon after the last ship's time, so that ships are often held over.
+  ships: List<(Ship, HourlyCost?)> =
+    drawn.first_items(7).map(((sketch, cost)) => (sketch.ship(), cost.map(each => each * 70)))
+  line = ships.map(((each, _)) => each).sorted_by(each => each.rank())
+  last = timetable.arrival_order(strait, line).max() else 0
+  channel = Channel { ..strait, until: last + 60 }
+
+  var state = closed_round(channel, ships), now = -20
+  for number, (wait, sketch, declared) in emergencies.first_items(6) {
+    now += wait
+    (before, previous) = (copy state, latest(state))
+    id = if declared is some(i) and not ships.is_empty() { "{i % ships.size}" } else { "e{number}" }
+    urgent = state.ships.get(("r", id))?.ship else Ship { ..sketch.ship(), is_emergency: false }
+    if urgent.is_emergency or previous.any(was => was.ship_id == id and was.start <= now) {
+      continue
+    }
+
+    put_ship(edit state, id, Ship { ..urgent, is_emergency: true })
+
+    expected = model_baselines(state, channel, previous, id, now)
+    revise(edit state, "r", id, now) catch e {
+      expect expected is none and e.client_code() == "no_passage"
+      state = before
+      continue
+    }
+
+    expect expected == Map.of(latest(state), passage => (passage.ship_id, passage.baseline))
+    var trading = Map<Text, Int>()
+    for i, (_, cost) in ships {
+      is_waiting = previous.any(was => was.ship_id == "{i}" and was.start > now)
+      if cost is some(hourly) and is_waiting and not stored_ship(state, "{i}").is_emergency {
+        trading["{i}"] = hourly
+      }
+    }
+
+    check_trades(state, channel, previous, trading)
+  }
+}
