@@ -637,6 +637,43 @@ test "a refused emergency changes nothing, and a repeated one makes one revision
   })
 }
 
+test "of two declarations at once one is made, and a new emergency gets a revision of its own" {
+  with_server(() => {
+    (port, aurora, _) = example_round()
+    port.close()
+    statuses = simulate(only: [], () => tasks.map_index(3, i => {
+      if i == 0 {
+        port.try_emergency("Mercy", "bo", "06:00").status()
+      } else {
+        port.declare(aurora).status()
+      }
+    }))
+
+    expect statuses.sorted() == [200, 201, 409] and port.revision() == 2
+    outcome = port.outcome_seen_by(port.center)
+    expect outcome == ["Mercy 06:00 0", "Aurora 07:00 50000", "Borealis 08:00 -50000"]
+      or outcome == ["Aurora 06:00 50000", "Mercy 07:00 0", "Borealis 08:00 -50000"]
+  })
+}
+
+test "whatever fails, a revision is saved whole or not at all" {
+  set_time_limit(5m)
+  with_server(() => {
+    (port, _, _) = example_round()
+    port.close()
+    reply = simulate(() => port.try_emergency("Mercy", "ann", "06:00"))
+    wait(1m)
+    power_loss()
+    start([])
+    if reply.end is :status(201) or port.revision() == 1 {
+      expect port.outcome_seen_by(port.center)
+        == ["Mercy 06:00 0", "Borealis 07:00 -50000", "Aurora 08:00 50000"]
+    } else {
+      expect port.outcome_seen_by(port.center) == ["Borealis 06:00 -50000", "Aurora 07:00 50000"]
+    }
+  })
+}
+
 // This runs in two worlds, and Ann states a cost in only one. Then the others try every route, and
 // the test fails if they're sent anything different. Bo states no cost, so no payment can tell.
 test "nobody else can tell whether Ann has stated a cost" {
@@ -670,6 +707,7 @@ fn hide_cost(edit worlds: Worlds, port: Port, costs: (Int, Int), outsiders: [Tes
 fn try_closed_writes(client: TestClient, round: Str, ship: Str) {
   for reply in [
     client.post("{round}/close", ""),
+    client.post("{round}/emergencies", new_ship("Too late", "ann", "22:01")),
     client.patch(ship, `{"passage_minutes":40}`),
     client.delete("{ship}/cost"),
     client.delete(ship),
@@ -684,7 +722,12 @@ test "before closing, nobody can tell a cost that would trade places from one th
     with_server,
     worlds => {
       port = open_port()
-      _ = hide_cost(edit worlds, port, (100_00, 2_000_00), [port.center, port.bo, anonymous()])
+      aurora = hide_cost(edit worlds, port, (100_00, 2_000_00), [port.center, port.bo, anonymous()])
+      for (client, status) in [(port.center, 409), (port.bo, 403), (anonymous(), 401)] {
+        outsider = Port { ..port, center: client }
+        expect outsider.try_emergency("Mercy", "bo", "11:00").status() == status
+        expect outsider.declare(aurora).status() == status
+      }
     },
     except: ["POST /rounds/:round_id/close"],
   )
@@ -713,10 +756,41 @@ test "after closing, an agent whose ship had no part in an exchange can't tell t
     wait(121m)
     expect port.outcome_seen_by(cy) == ["Corvus 14:00 0"]
     try_closed_writes(cy, port.round, aurora)
+    expect cy.post("{aurora}/emergency", "").status() == 403
   })
 }
 
-// A customer is one agent, who has a ship in a round.
+// Each of Ann's costs keeps her place, at closing and in both revisions.
+test "a revision gives away no more of a cost than its times and amounts do" {
+  set_time_limit(5m)
+  two_worlds.run(with_server, worlds => {
+    port = open_port()
+    aurora = hide_cost(edit worlds, port, (950_00, 2_000_00), [port.center, port.bo, anonymous()])
+    port.close()
+    expect port.try_emergency("Mercy", "bo", "11:00").status() == 201
+    expect port.declare(aurora).status() == 200
+    expect port.outcome_seen_by(port.center)
+      == ["Mercy 12:00 0", "Aurora 13:00 0", "Borealis 14:00 0"]
+    for client in [port.center, port.bo] { try_closed_writes(client, port.round, aurora) }
+  })
+}
+
+// Closes a round on this day with a ship of the agent's, and revises it by each route.
+fn set_up_revised_round(center: TestClient, name: Str, day: Str) {
+  terms = new_round("{day}T00:00:00Z", "{day}T01:00:00Z", "{day}T23:00:00Z")
+  round = "/rounds/{center.post("/rounds", terms).text_at("id")}"
+  ids = ["moon", "comet"].map(word => {
+    body = new_ship("{name} {word}", name, "10:00", `,"is_emergency":false`)
+    center.post("{round}/ships", body).text_at("id")
+  })
+
+  _ = center.post("{round}/close", "")
+  tides = on_tides([("01:00", "05:00"), ("14:00", "17:00")]).replace("2027-03-01", day)
+  _ = center.post("{round}/emergencies", new_ship("{name} rescue", name, "10:00", tides))
+  _ = center.post("{round}/ships/{ids[1]}/emergency", "")
+}
+
+// A customer is one agent, who has a ship in an open round, and some in a revised one.
 fn set_up_customer(name: Str) -> Customer {
   (agent, spare, center) = (sign_up(name), log_in(name), log_in("center"))
   day = "2027-03-1{center.get("/rounds").int_at("rounds.size")}"
@@ -727,6 +801,8 @@ fn set_up_customer(name: Str) -> Customer {
   path = "{ships}/{ship.text_at("id")}"
   _ = center.patch(path, `{"passage_minutes":45` + tides + "}")
   _ = state_cost(agent, path, 12_000)
+
+  set_up_revised_round(center, name, day.replace("-03-", "-04-"))
 
   // This leaves a free day, on which the tests can open a round of their own.
   _ = center.delete("/rounds/{open_round(center).text_at("id")}")
