@@ -110,15 +110,19 @@ fn check_trades(state: State, channel: Channel, previous: [Passage], costs: Map<
 
 // An emergency is a new ship, or the number of one to declare. It comes after a wait.
 test "revisions match a model that tries every minute" (
-  drawn: List<(Sketch, Small?)>,
+  drawn: List<(Sketch, Small)>,
   emergencies: List<(Small, Sketch, Small?)>,
 ) {
+  // Few of the ships are emergencies or state no cost, so that there's plenty to trade.
+  ships: List<(Ship, HourlyCost?)> = drawn.first_items(7).map(((sketch, price)) => {
+    each = Ship { ..sketch.ship(), is_emergency: sketch.is_emergency and price % 4 == 3 }
+    (each, if price % 8 == 5 { none } else { some(price * price * 70) })
+  })
+
   // The round ends soon after the last ship's time, so that ships are often held over.
-  ships: List<(Ship, HourlyCost?)> =
-    drawn.first_items(7).map(((sketch, cost)) => (sketch.ship(), cost.map(each => each * 70)))
   line = ships.map(((each, _)) => each).sorted_by(each => each.rank())
   last = timetable.arrival_order(strait, line).max() else 0
-  channel = Channel { ..strait, until: last + 60 }
+  channel = Channel { ..strait, until: last + 90 }
 
   var state = closed_round(channel, ships), now = -20
   for number, (wait, sketch, declared) in emergencies.first_items(6) {
