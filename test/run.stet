@@ -25,7 +25,21 @@ data Passage is Json {
   compensation_cents: Int,
 }
 
-data Listed is Json { id: Text, arrival_order_enters_at: Moment, passage: Passage }
+data Step is Json {
+  revision: Int,
+  baseline_enters_at: Moment?,
+  enters_at: Moment?,
+  charge_cents: Int,
+  compensation_cents: Int,
+}
+
+data Listed is Json {
+  id: Text,
+  arrival_order_enters_at: Moment,
+  passage: Passage,
+  history: List<Step>,
+}
+
 data Ships is Json { ships: List<Listed> }
 
 data NewShip is Json {
@@ -34,11 +48,12 @@ data NewShip is Json {
   arrives_at: Moment,
   passage_minutes: Int,
   tide_windows: List<Tide>?,
-  is_emergency: Bool,
+  is_emergency: Bool?,  // A new emergency's body can't have this.
 }
 
 const password = "a long password"
 const most_ships = 200
+const most_revisions = 20
 const most_tides = 64
 const highest_cost = 1_000_000_000
 const longest_round = 744h
@@ -104,9 +119,10 @@ fn check(holds: Bool, what: Literal) {
   if not holds { fail error.other("it isn't true that {what}") }
 }
 
-// Returns the cents that the round saved.
-fn check_outcome(listed: [Listed], entered: Map<Text, (NewShip, Int)>) -> Int {
-  check(Set.of(listed.map(each => each.id)).size == most_ships, "every ship has a passage")
+// Checks the outcome of closing, which is revision 0, or of a later one. Returns the cents it
+// saved.
+fn check_outcome(listed: [Listed], entered: Map<Text, (NewShip, Int)>, revision: Int) -> Int {
+  check(Set.of(listed.map(each => each.id)).size == entered.size, "every ship has a passage")
   var balance = 0, saved = 0
   for i, each in listed {
     (ship, cost) = entered.get(each.id) else panic("an unknown ship is listed")
@@ -121,10 +137,21 @@ fn check_outcome(listed: [Listed], entered: Map<Text, (NewShip, Int)>) -> Int {
       )
     }
 
-    delay = (enters_at - each.arrival_order_enters_at).seconds() / 60
-    payment = compensation_cents - charge_cents
+    net = each.history.sum(step => step.compensation_cents - step.charge_cents)
+    check(net == compensation_cents - charge_cents, "a ship's amounts add up")
+    step = each.history.last() else panic("a ship has no history")
+    check(step.enters_at == enters_at, "a ship's history ends at its time")
+    check(
+      each.history[0].baseline_enters_at == each.arrival_order_enters_at,
+      "it starts in arrival order",
+    )
+    if step.revision != revision { continue }
+
+    baseline = step.baseline_enters_at else panic("a ship with a time has no baseline")
+    delay = (enters_at - baseline).seconds() / 60
+    payment = step.compensation_cents - step.charge_cents
     check(cost * delay <= 60 * payment, "no ship is worse off")
-    check(not ship.is_emergency or (delay == 0 and payment == 0), "an emergency keeps its time")
+    check(ship.is_emergency != true or (delay == 0 and payment == 0), "an emergency keeps its time")
     balance += payment
     saved -= cost * delay
   }
@@ -149,8 +176,60 @@ fn close_now(center: web.Client, round: Str) -> Duration {
   Clock.monotonic() - began
 }
 
-// Fills a round, closes it and checks it. Returns its id and its ships. The tidal round is the most
-// work, and is left to the deadline's job, whose limit on CPU time isn't the route's.
+// Between two lists, histories were only added to, and only the emergency went earlier.
+fn check_changes(before: [Listed], after: [Listed], emergency: Str) {
+  for was in before {
+    now = after.first_where(each => each.id == was.id) else panic("a ship isn't listed")
+    check(now.history.first_items(was.history.size) == was.history, "a history is only added to")
+    check(
+      now.id == emergency or now.passage.enters_at >= was.passage.enters_at,
+      "a ship only waits",
+    )
+  }
+}
+
+// Takes as many emergencies as a round may, and checks each revision. Every other one declares the
+// last ship in the list. Returns the ships as they end up.
+fn revise_round(
+  center: web.Client,
+  round: Str,
+  starts_at: Moment,
+  edit entered: Map<Text, (NewShip, Int)>,
+) -> Ships {
+  var listed = center.get_json<Ships>("/rounds/{round}/ships"), rng = random.new(2), slowest = 0s
+  for revision in 1..=most_revisions {
+    began = Clock.monotonic()
+    id = if revision % 2 == 0 {
+      last = listed.ships.last_where(each => entered.get(each.id)?.0.is_emergency == false)
+        else panic("none waits")
+      center.post_json<Made>("/rounds/{round}/ships/{last.id}/emergency", "\{}").id
+    } else {
+      ship = NewShip {
+        ..draw_ship(:tidal, most_ships + revision, starts_at, edit rng).0,
+        is_emergency: none,
+      }
+
+      made = center.post_json<Made>("/rounds/{round}/emergencies", json.encode(ship))
+      entered[made.id] = (ship, 0)
+      made.id
+    }
+
+    slowest = max(slowest, Clock.monotonic() - began)
+    edit emergency = entered.get(id) else panic("an unknown ship was declared")
+    emergency.0.is_emergency = true
+
+    revised = center.get_json<Ships>("/rounds/{round}/ships")
+    _ = check_outcome(revised.ships, entered, revision)
+    check_changes(listed.ships, revised.ships, id)
+    listed = revised
+  }
+
+  Console.print("its slowest revision took {slowest}")
+  listed
+}
+
+// Fills a round, closes it, revises it and checks it. Returns its id and its ships. The tidal round
+// is the most work, and is left to the deadline's job, whose limit on CPU time isn't the route's.
 fn run_round(center: web.Client, ann: web.Client, traffic: Traffic) -> (Text, Ships) {
   starts_at = (Clock.now() + 1h).round_up(1m) + longest_round * Int(traffic)
   terms = Terms {
@@ -181,7 +260,7 @@ fn run_round(center: web.Client, ann: web.Client, traffic: Traffic) -> (Text, Sh
   }
 
   outcome = center.get_json<Ships>("/rounds/{round}/ships")
-  saved = check_outcome(outcome.ships, entered)
+  saved = check_outcome(outcome.ships, entered, 0)
   check(saved > 0, "exchanges were made")
   if traffic is :reversed {
     check(
@@ -191,7 +270,7 @@ fn run_round(center: web.Client, ann: web.Client, traffic: Traffic) -> (Text, Sh
   }
 
   Console.print("a {traffic.name} round closed in {took}, and saved {saved} cents")
-  (round, outcome)
+  (round, revise_round(center, round, starts_at, edit entered))
 }
 
 fn main() {
