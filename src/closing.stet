@@ -22,9 +22,11 @@ fn close_if_due(edit state: State, edit tx: Tx, round_id: Str) {
 }
 
 pub fn close(edit state: State, edit tx: Tx, round_id: Str) {
+  proved require state.rounds.row(round_id)?.passages is none
   claim state.rounds.row(round_id) is some(round)
     and round.passages is some(passages)
     and promises.is_settled(state, round_id, round.channel, passages)
+    and promises.is_safe_timetable(state, round_id, round.channel, passages)
 
   claim state.rounds.row(round_id)?.passages is some(passages)
     and every passage in passages { leaves_past_alone(passage, minutes.current(tx.now)) }
@@ -45,9 +47,11 @@ pub fn close(edit state: State, edit tx: Tx, round_id: Str) {
     panic("the store's rules keep a passage for every ship")
   }
 
-  proof promises.baselines_are_true(state, round_id, round.channel, passages, ships)
+  spec channel = round.channel
+  spec saved = passages
   round.passages = passages
   state.rounds.put(round_id, round)
+  proof promises.baselines_are_true(state, round_id, channel, saved, ships)
   tx.allow_when_full()
 }
 

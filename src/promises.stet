@@ -12,6 +12,33 @@ pub spec fn closed_rounds_are_settled(state: State) -> Bool {
   }
 }
 
+// This is about each round's latest times, whether closing or a revision gave them.
+pub spec fn timetables_are_safe(state: State) -> Bool {
+  every round_id: Text {
+    if state.rounds.row(round_id) is some(round) {
+      is_safe_timetable(state, round_id, round.channel, round.latest())
+    }
+  }
+}
+
+// No ship has two of these passages, or one that's unsafe.
+pub spec fn is_safe_timetable(
+  state: State,
+  round_id: Str,
+  channel: Channel,
+  passages: [Passage],
+) -> Bool {
+  every i, passage in passages {
+    ship_in(state, round_id, passage) is some(ship)
+      and may_enter(channel, ship, passage.start)
+      and every j in 0..i {
+        passages[j].ship_id != passage.ship_id
+          and ship_in(state, round_id, passages[j]) is some(other)
+          and keeps_gap(channel, ship, passage.start, other, passages[j].start)
+      }
+  }
+}
+
 pub spec fn rounds_are_apart(state: State) -> Bool {
   every a_id: Text, b_id: Text {
     if a_id != b_id and state.rounds.row(a_id) is some(a) and state.rounds.row(b_id) is some(b) {
@@ -38,12 +65,12 @@ pub proof fn no_two_ships_come_close(
   b_round: Str,
   b: Passage,
 ) {
-  require closed_rounds_are_settled(state), rounds_are_apart(state)
+  require timetables_are_safe(state), rounds_are_apart(state)
   require a_round != b_round or a.ship_id != b.ship_id
   claim if state.rounds.row(a_round) is some(first)
-      and (first.passages else []).has(a)
+      and first.latest().has(a)
       and state.rounds.row(b_round) is some(second)
-      and (second.passages else []).has(b) {
+      and second.latest().has(b) {
     ship_in(state, a_round, a) is some(a_ship)
       and ship_in(state, b_round, b) is some(b_ship)
       and max(a.start, b.start) - min(a.start + a_ship.crossing, b.start + b_ship.crossing)
@@ -51,18 +78,18 @@ pub proof fn no_two_ships_come_close(
   }
 }
 
-// These passages are safe and fair by the ships and the costs that are stored for this round.
+// Closing's passages are safe and fair by the ships and the costs that are stored for this round.
 pub spec fn is_settled(state: State, round_id: Str, channel: Channel, passages: [Passage]) -> Bool {
   opaque
   lists_the_line(state, round_id, passages)
     and has_true_baselines(state, round_id, channel, passages)
     and passages.map(passage => passage.payment).sum() == 0
     and every i, passage in passages {
-      ship_in(state, round_id, passage) is some(ship)
+      ship_at_closing(state, round_id, passage.ship_id) is some(ship)
         and is_fair(ship, state.stated_cost(round_id, passage.ship_id), passage)
         and may_enter(channel, ship, passage.start)
         and every j in 0..i {
-          ship_in(state, round_id, passages[j]) is some(other)
+          ship_at_closing(state, round_id, passages[j].ship_id) is some(other)
             and keeps_gap(channel, ship, passage.start, other, passages[j].start)
         }
     }
@@ -72,16 +99,29 @@ pub spec fn ship_in(state: State, round_id: Str, passage: Passage) -> Ship? {
   state.ships.row((round_id, passage.ship_id))?.ship
 }
 
+// The ship as closing found it. If a revision made it an emergency, it wasn't one yet, and may not
+// have been in the round.
+pub spec fn ship_at_closing(state: State, round_id: Str, ship_id: Str) -> Ship? {
+  entry = state.ships.row((round_id, ship_id)) else return none
+  round = state.rounds.row(round_id) else return entry.ship
+  if every revision in round.revisions { revision.emergency_id != ship_id } { return entry.ship }
+  if round.passages is some(passages) and any passage in passages { passage.ship_id == ship_id } {
+    Ship { ..entry.ship, is_emergency: false }
+  } else {
+    none
+  }
+}
+
 // Each of the round's ships has just one passage, and they're listed in arrival order.
 pub spec fn lists_the_line(state: State, round_id: Str, passages: [Passage]) -> Bool {
   every ship_id: Text {
-    if state.ships.row((round_id, ship_id)) is not none {
+    if ship_at_closing(state, round_id, ship_id) is not none {
       any passage in passages { passage.ship_id == ship_id }
     }
   }
     and every i, passage in passages {
-      ship_in(state, round_id, passage) is some(ship) and every j in 0..i {
-        ship_in(state, round_id, passages[j]) is some(ahead)
+      ship_at_closing(state, round_id, passage.ship_id) is some(ship) and every j in 0..i {
+        ship_at_closing(state, round_id, passages[j].ship_id) is some(ahead)
           and is_ahead(passages[j].ship_id, ahead, passage.ship_id, ship)
       }
     }
@@ -111,10 +151,10 @@ pub spec fn fits_in_line(
   time: Int,
 ) -> Bool {
   0 <= place < passages.size
-    and ship_in(state, round_id, passages[place]) is some(ship)
+    and ship_at_closing(state, round_id, passages[place].ship_id) is some(ship)
     and may_enter(channel, ship, time)
     and every j in 0..place {
-      ship_in(state, round_id, passages[j]) is some(ahead)
+      ship_at_closing(state, round_id, passages[j].ship_id) is some(ahead)
         and keeps_gap(channel, ship, time, ahead, passages[j].baseline)
     }
 }
@@ -138,15 +178,17 @@ pub proof fn baselines_are_true(
   line: [Ship],
 ) {
   require is_arrival_order(channel, line, passages.map(passage => passage.baseline))
-  require every i, passage in passages { ship_in(state, round_id, passage) == some(line[i]) }
+  require every i, passage in passages {
+    ship_at_closing(state, round_id, passage.ship_id) == some(line[i])
+  }
+
   claim has_true_baselines(state, round_id, channel, passages)
 }
 
-// The change left this round's ships, and their costs, as they were.
+// The change left what closing knew of this round's ships, and their costs, as it was.
 pub spec fn has_same_ships(before: State, after: State, round_id: Str) -> Bool {
   every ship_id: Text {
-    key = (round_id, ship_id)
-    after.ships.row(key) == before.ships.row(key)
+    ship_at_closing(after, round_id, ship_id) == ship_at_closing(before, round_id, ship_id)
       and after.stated_cost(round_id, ship_id) == before.stated_cost(round_id, ship_id)
   }
 }

@@ -1,21 +1,37 @@
 // Revising a closed round for an emergency, which gives every ship its new passage in one change.
+part revising_proofs
+
 import error
 import ./deal { Deal }
 import ./exchanges
 import ./minutes { Minute }
 import ./money { HourlyCost }
-import ./room { Slot }
-import ./state { max_revisions, Passage, passage_of, Revision, State }
-import ./timetable { Channel }
+import ./promises { is_fair, is_safe_timetable, ship_in }
+import ./revision_promises { fits, has_true_baselines, is_sound, keeps_times, place_of }
+import ./room { Slot, Turn }
+import ./state { max_revisions, Passage, passage_of, Revision, Round, State }
+import ./timetable { Channel, keeps_gap, may_enter }
 
 // The emergency has just been put in the round, or declared one. A refusal here undoes that.
 pub fn revise(edit state: State, round_id: Str, emergency_id: Str, now: Minute) {
+  // The revision is all that's saved of the costs that this reads.
+  claim state.rounds.differs_only_at(old state.rounds, round_id)
+    and identical(state.ships, old state.ships)
+  claim if succeeds {
+    (old state).rounds.row(round_id) is some(was)
+      and state.rounds.row(round_id) is some(round)
+      and round.revisions.size == was.revisions.size + 1
+      and round.revisions.size <= max_revisions
+      and was == Round { ..round, revisions: round.revisions[..was.revisions.size] }
+      and round.revisions.last() is some(made)
+      and made.emergency_id == emergency_id
+      and is_sound(state, round_id, was.channel, was.latest(), made, now)
+      and is_safe_timetable(state, round_id, was.channel, made.passages)
+      and keeps_times(state, round_id, was.latest(), made, now)
+  }
+
   var round = state.rounds.get(round_id) else panic("only a stored round is revised")
-  turns = state.line(round_id).filter_map(((id, entry)) => {
-    if id == emergency_id { return room.emergency_turn(id, entry.ship, now) }
-    previous = try passage_of(id, round.latest())
-    room.turn_from(previous.start, id, entry.ship, now)
-  })
+  turns = turns_in(state, round_id, round.latest(), emergency_id, now)
 
   // As at closing, odd cents go to the ships that were first in line.
   slots = room.make_room(round.channel, turns).sorted_by(slot => slot.turn.place_in_line())
@@ -33,13 +49,53 @@ pub fn revise(edit state: State, round_id: Str, emergency_id: Str, now: Minute) 
   }
 
   costs = state.unseal(round_id, slots.map(slot => slot.turn.ship_id))
-  round.revisions.push(Revision { emergency_id, passages: trade(round.channel, now, slots, costs) })
+  made = Revision { emergency_id, passages: trade(round.channel, now, slots, costs) }
+  proof revision_is_sound(
+    state,
+    round_id,
+    round.channel,
+    round.latest(),
+    made,
+    now,
+    turns,
+    slots,
+    costs,
+  )
+  round.revisions.push(made)
   state.rounds.put(round_id, round)
+}
+
+// A turn for the emergency, and for each other ship that has a time.
+fn turns_in(
+  state: State,
+  round_id: Str,
+  previous: [Passage],
+  emergency_id: Str,
+  now: Minute,
+) -> List<Turn> {
+  claim every j in 0..result.size {
+    every i in 0..j { result[i].ship_id != result[j].ship_id }
+  }
+
+  claim are_the_turns(state, round_id, previous, emergency_id, now, result)
+
+  line = state.line(round_id)
+  prove every j in 0..line.size {
+    every i in 0..j { line[i].0 != line[j].0 }
+  }
+
+  line.filter_map(((id, entry)) => {
+    if id == emergency_id { return room.emergency_turn(id, entry.ship, now) }
+    was = try passage_of(id, previous)
+    room.turn_from(was.start, id, entry.ship, now)
+  })
 }
 
 // The ships that made room trade from their baselines, and none goes before its previous time.
 fn trade(channel: Channel, now: Minute, slots: [Slot], costs: [HourlyCost?]) -> List<Passage> {
   require costs.size == slots.size
+  proved require room.are_safe(channel, slots)
+  claim is_traded(channel, slots, costs, result)
 
   var deal = Deal.starting_from(
     channel,

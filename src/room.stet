@@ -1,7 +1,7 @@
 // Making room for an emergency in a closed round, which gives each ship its baseline or holds it
 // over. Nothing here knows about costs, so no payment can have a say in either.
 import ./minutes { Minute }
-import ./timetable { Channel, first_free, Ship }
+import ./timetable { Channel, first_free, keeps_gap, may_enter, Ship }
 
 // The order in which a revision gives out times.
 pub type Group = stays | emergency | tidal | rest
@@ -26,7 +26,7 @@ pub fn turn_from(previous: Minute, ship_id: Str, ship: Ship, now: Minute) -> Tur
   Turn { ship_id, ship, group, earliest: previous }
 }
 
-fn Turn.rank(self) -> (Int, Minute) { (Int(@group), @earliest) }
+pub fn Turn.rank(self) -> (Int, Minute) { (Int(@group), @earliest) }
 
 pub fn Turn.makes_room(self) -> Bool { @group is :tidal | :rest }
 
@@ -38,11 +38,83 @@ pub fn Turn.waiting_ship(self) -> Ship { Ship { ..@ship, arrives: max(@ship.arri
 
 pub data Slot { turn: Turn, baseline: Minute }
 
+// The ship could enter at this time, if those whose turn is no later had these slots.
+pub spec fn is_left_for(turn: Turn, time: Int, channel: Channel, slots: [Slot]) -> Bool {
+  turn.earliest <= time and may_enter(channel, turn.ship, time) and every slot in slots {
+    if slot.turn.ship_id != turn.ship_id and slot.turn.rank() <= turn.rank() {
+      keeps_gap(channel, turn.ship, time, slot.turn.ship, slot.baseline)
+    }
+  }
+}
+
+// If any time is left for the ship, it has a slot that's no later.
+pub spec fn misses_no_time(turn: Turn, channel: Channel, slots: [Slot]) -> Bool {
+  every time: Int {
+    if is_left_for(turn, time, channel, slots) {
+      any slot in slots { slot.turn == turn and slot.baseline <= time }
+    }
+  }
+}
+
+pub spec fn are_safe(channel: Channel, slots: [Slot]) -> Bool {
+  every slot in slots {
+    slot.turn.earliest <= slot.baseline and may_enter(channel, slot.turn.ship, slot.baseline)
+  }
+    and every i, a in slots {
+      every j, b in slots {
+        i == j
+          or (a.turn.ship_id != b.turn.ship_id
+            and keeps_gap(channel, a.turn.ship, a.baseline, b.turn.ship, b.baseline))
+      }
+    }
+}
+
+pub spec fn is_room_made(channel: Channel, turns: [Turn], slots: [Slot]) -> Bool {
+  are_safe(channel, slots)
+    and every slot in slots { turns.has(slot.turn) }
+    and every turn in turns { misses_no_time(turn, channel, slots) }
+    and every turn in turns {
+      if turn.group is :stays { slots.has(Slot { turn, baseline: turn.earliest }) }
+    }
+}
+
 // Each ship in turn takes the first safe time that's left. One that finds none gets no slot.
 pub fn make_room(channel: Channel, turns: [Turn]) -> List<Slot> {
+  proved require every j in 0..turns.size {
+    every i in 0..j { turns[i].ship_id != turns[j].ship_id }
+  }
+
+  claim is_room_made(channel, turns, result)
+
+  order = turns.sorted_by(each => each.rank())
   var slots = List<Slot>(), ships = List<Ship>(), starts = List<Minute>()
-  for turn in turns.sorted_by(each => each.rank()) {
+  for done, turn in order {
+    invariant ships.size == slots.size and starts.size == slots.size
+    invariant every i, slot in slots { ships[i] == slot.turn.ship and starts[i] == slot.baseline }
+    invariant every slot in slots {
+      any k in 0..done { order[k] == slot.turn }
+    }
+
+    invariant are_safe(channel, slots)
+    invariant every k in 0..done {
+      if order[k].group is :stays {
+        slots.has(Slot { turn: order[k], baseline: order[k].earliest })
+      }
+    }
+
+    invariant every k in 0..done { misses_no_time(order[k], channel, slots) }
+
+    prove every slot in slots {
+      slot.turn.ship_id != turn.ship_id and slot.turn.rank() <= turn.rank()
+    }
+
     found = first_free(channel, ships, starts, turn.waiting_ship())
+    prove every time: Int {
+      if is_left_for(turn, time, channel, slots) { found is some(start) and start <= time }
+    } by {
+      prove timetable.is_free(channel, ships, starts, turn.waiting_ship(), time)
+    }
+
     if turn.group is :stays and found != some(turn.earliest) { panic("a saved timetable is safe") }
     baseline = found else continue
     slots.push(Slot { turn, baseline })

@@ -9,6 +9,7 @@ import server/store
 import ./minutes { Minute }
 import ./money { HourlyCost }
 import ./promises
+import ./revision_promises
 import ./timetable { Channel, max_length, Ship }
 
 // The role of the traffic center's accounts. Everyone else is an agent.
@@ -160,7 +161,7 @@ fn becomes_emergency(was: Entry?, new: Entry?) -> Bool {
 
 // A ship that has entered or is an earlier emergency keeps its time. No other but the revision's
 // own emergency gets an earlier time, or one at all if it was held over.
-fn State.only_delays(
+pub fn State.only_delays(
   self,
   round_id: Str,
   previous: [Passage],
@@ -188,6 +189,7 @@ pub proof fn new_store_keeps_promises() {
   claim promises.rounds_are_apart(State {})
   claim promises.costs_belong_to_agents(State {})
   claim promises.closed_rounds_are_settled(State {})
+  claim promises.timetables_are_safe(State {})
 }
 
 pub const database = saved_state.Database<State>.new()
@@ -361,6 +363,16 @@ pub State is saved_state.Stored {
       proved require if promises.closed_rounds_are_settled(before) {
         promises.closed_rounds_are_settled(after)
       }
+
+      proved require if promises.timetables_are_safe(before) { promises.timetables_are_safe(after) }
+      proof revision_promises.revisions_only_delay(before, after, tx.now)
+      proved require if promises.timetables_are_safe(before) { revision_only_delays }
+
+      proved require revision_promises.new_revisions_are_sound(
+        before,
+        after,
+        minutes.current(tx.now),
+      )
     }
   }
 }
