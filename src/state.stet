@@ -42,7 +42,15 @@ pub fn Round.timetable(self, revision: Size) -> [Passage] {
   passages
 }
 
-pub fn Round.latest(self) -> [Passage] { @timetable(@revisions.size) }
+pub fn Round.latest(self) -> [Passage] {
+  claim if @revisions.last() is some(revision) {
+    result == revision.passages
+  } else {
+    result == (@passages else [])
+  }
+
+  @timetable(@revisions.size)
+}
 
 pub fn passage_of(ship_id: Str, passages: [Passage]) -> read Passage? {
   passages.first_where(passage => passage.ship_id == ship_id)
