@@ -111,8 +111,6 @@ pub fn make_room(channel: Channel, turns: [Turn]) -> List<Slot> {
     found = first_free(channel, ships, starts, turn.waiting_ship())
     prove every time: Int {
       if is_left_for(turn, time, channel, slots) { found is some(start) and start <= time }
-    } by {
-      prove timetable.is_free(channel, ships, starts, turn.waiting_ship(), time)
     }
 
     if turn.group is :stays and found != some(turn.earliest) { panic("a saved timetable is safe") }
