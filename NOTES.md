@@ -43,7 +43,8 @@ None.
   share of the saving.
 - An exchange swaps two ships or moves one past several. Every ship whose time it changes shares
   the saving, even one that only moves up into room that was made.
-- A ship that goes earlier may also be paid, if its shares of the savings come to more than its gain.
+- A ship that goes earlier may also be paid, if its shares of the savings come to more than its
+  gain.
 - An agent can get a larger part of a saving by misstating a cost. Rule 1 then holds only for the
   cost that was stated.
 - Parts of a cent are rounded in each ship's favor, and an exchange has to save a cent after that.
@@ -56,11 +57,11 @@ None.
   let either work out another ship's cost, and each revision's amounts can tell more.
 - A cost stays when the center amends its ship, and is deleted with the ship or the round.
 - If the server is down at `closes_at`, the round closes when it's back, with the costs that were
-  stated in time. A ship whose arrival-order time has gone by keeps that time, and neither pays nor is
-  paid. The others trade from the current minute on. The channel is taken to have run in arrival
+  stated in time. A ship whose arrival-order time has gone by keeps that time, and neither pays nor
+  is paid. The others trade from the current minute on. The channel is taken to have run in arrival
   order meanwhile, so a ship that waited for word is left with a time that has gone by.
-- No notice is promised. `closes_at` may be `starts_at`, and a ship may be moved to the very minute of
-  closing.
+- No notice is promised. `closes_at` may be `starts_at`, and a ship may be moved to the very minute
+  of closing.
 - The service says who owes what, and moves no money.
 
 ### Revisions

@@ -4,9 +4,10 @@ An HTTP service that reorders the ships waiting for a narrow channel by their se
 The traffic center opens a *round*, which is a stretch of the channel's time, and enters its ships.
 Each agent privately states what an hour of waiting costs. At closing the service starts from
 arrival order, makes exchanges that lower the total cost, and divides each saving equally between
-the ships that it moves. Every ship gets a passage time, and a charge or compensation.
+the ships that it moves. Every ship gets a passage time, and a charge or compensation. After that,
+only an emergency changes the timetable.
 
-NOTES.md has the open questions and the finer rules.
+NOTES.md has the finer rules.
 
 ## Run it
 
@@ -40,6 +41,37 @@ saving:
     ["Borealis","2040-05-01T06:00:00.000Z","2040-05-01T06:50:00.000Z",50000,0]
     ["Aurora","2040-05-01T07:00:00.000Z","2040-05-01T07:50:00.000Z",0,50000]
 
+## Emergencies after closing
+
+**Agents: an emergency can cost your ship its time, and nothing is refunded.** Making room is
+unpaid, and earlier amounts stand, even if your ship loses a time that it bought, is held over or
+becomes an emergency. So it can end up worse off than under arrival order. That promise is judged at
+closing, and a revision's promise is judged against its baselines.
+
+In a closed round, the center may enter a new emergency or declare a ship one. Each makes one
+*revision*, which is saved whole or not at all:
+1. Ships whose entry minute has begun, and earlier emergencies, keep their times.
+2. The emergency takes the first safe time that those leave, from the current minute on.
+3. The others make room: first those with tide windows, then the rest, each group in order of their
+   previous times. Each takes the first safe time left that isn't before its previous one. That is
+   its *baseline*.
+4. A ship with no such time in the round is *held over*. It has no time from then on, unless it's
+   declared an emergency.
+5. The ships of step 3 that have a baseline and a stated cost trade as at closing, starting from
+   their baselines. None may go before its previous time. New amounts are added to the old.
+
+To go on with the example:
+
+    call $center POST $round/emergencies '{"name":"Mercy", "agent":"ann",
+      "arrives_at":"2040-05-01T06:00:00Z", "passage_minutes":50}' | jq -r .passage.enters_at
+    call $bo GET $round/ships/$borealis | jq -c '.history[] | [.[]]'
+
+Mercy takes 06:00. Borealis is back at 07:00, and still owes the $500:
+
+    2040-05-01T06:00:00.000Z
+    [0,"2040-05-01T07:00:00.000Z","2040-05-01T06:00:00.000Z",50000,0]
+    [1,"2040-05-01T07:00:00.000Z","2040-05-01T07:00:00.000Z",0,0]
+
 ## Routes
 
 | Route | Who | What |
@@ -47,24 +79,43 @@ saving:
 | `POST /join`, `/login` | anyone | `name` and `password` give a bearer `token`. Whoever joins is an agent |
 | `POST /logout` | signed in | Ends the session |
 | `POST /rounds` | center | `closes_at`, `starts_at`, `ends_at`, `gap_minutes` |
-| `GET /rounds`, `/rounds/:r` | signed in | The list takes `limit`, and a page's `next` as `from` |
+| `GET /rounds`, `/rounds/:r` | signed in | A round's `revision` is the number made so far. The list takes `limit`, and a page's `next` as `from` |
 | `DELETE /rounds/:r` | center | Cancels an open round |
 | `POST /rounds/:r/close` | center | Closes it now. Otherwise it closes itself at `closes_at` |
 | `POST /rounds/:r/ships` | center | `name`, `agent`, `arrives_at`, `passage_minutes`, and optionally `tide_windows` and `is_emergency` |
 | `PATCH`, `DELETE /rounds/:r/ships/:s` | center | Amends anything but the agent, or withdraws the ship |
-| `GET /rounds/:r/ships`, `/rounds/:r/ships/:s` | center, or the ship's agent | Adds `arrival_order_enters_at`, and after closing a `passage` with `enters_at`, `leaves_at`, `charge_cents` and `compensation_cents` |
+| `POST /rounds/:r/emergencies` | center | Enters an emergency in a closed round, with any entry's fields but `is_emergency` |
+| `POST /rounds/:r/ships/:s/emergency` | center | Declares a ship of a closed round an emergency |
+| `GET /rounds/:r/ships`, `/rounds/:r/ships/:s` | center, or the ship's agent | Adds `arrival_order_enters_at`, `history`, and after closing a `passage` with `enters_at`, `leaves_at`, `charge_cents` and `compensation_cents` |
 | `PUT`, `GET`, `DELETE /rounds/:r/ships/:s/cost` | the ship's agent | `cents_per_hour` |
 | `GET /healthz` | anyone | Whether the server is ready |
 
-Times are RFC 3339, and all but `closes_at` are whole minutes. A refusal has an `error` and a
-`message`. Three 409s are the service's own: `closed`, `duplicate_ship`, and `no_passage`, which
-names the `ship` that would be left without a time. A write may carry an `idempotency-key` header.
+A `passage` has the ship's latest times, which are null if it's held over, and its net amount. A
+closed round's list goes by those times, with held-over ships last, in the order entered.
+`arrival_order_enters_at` stays as at closing, and for a new emergency is the time that it gets.
+
+`history` is empty before closing. It then has an item for closing, which is revision 0, and one for
+each revision that entered the ship or changed its time or amount, oldest first. An item has
+`revision`, `baseline_enters_at`, `enters_at`, and that step's own `charge_cents` and
+`compensation_cents`.
+
+Times are RFC 3339, and all but `closes_at` are whole minutes. A write may carry an
+`idempotency-key` header. A refusal has an `error` and a `message`. These 409s are the service's
+own:
+
+| `error` | Why |
+|-|-|
+| `closed`, `not_closed` | The round has closed, or for an emergency's route, hasn't |
+| `duplicate_ship` | The round has a ship of that name |
+| `no_passage` | The `ship` that it names would be left without a time. In a revision, that's the emergency |
+| `not_waiting` | The declared ship is already an emergency, or its entry minute has begun |
+| `too_many_revisions` | The round has had 20 |
 
 ## What's proved
 
-**Of every closed round in the store,** by its stored ships and costs, whichever route or job saved
-it (src/promises.stet):
-- Each ship has just one passage, and the round, its ships and their costs never change again.
+**Of the closing of every round in the store,** by its stored ships and costs, whichever route or
+job saved it (src/promises.stet):
+- Each ship gets just one passage.
 - By the cost that its own agent stated, no ship is worse off than under arrival order. None is
   charged unless it goes earlier.
 - Arrival order puts emergencies first, the rest as they arrived and ties by id, and gives each ship
@@ -75,21 +126,33 @@ it (src/promises.stet):
   paid.
 - Charges and compensation add up to exactly zero.
 
-It's also proved that no route or job, however late it closes a round, moves a ship from or to a
-minute that's over by the server's clock, or charges or pays one whose time has gone by
+**Of every revision,** in the same way (src/revision_promises.stet and src/state.stet):
+- It's the only change that a closed round can have, and only the center makes one, up to 20 times.
+  It adds one emergency or declares one ship, and changes no other ship's details, no cost, and
+  nothing that closing or an earlier revision saved.
+- The emergency gets a time, and the baselines are those of steps 2 and 3. A ship is held over only
+  if step 3 leaves it no time. No cost has a say in any of that.
+- No ship but the emergency goes earlier than before, or gets a time after being held over.
+- Arrivals, tides and gaps are respected as at closing, between rounds too.
+- By its stated cost, no ship is worse off than at its baseline. An emergency, or a ship with no
+  stated cost, keeps its baseline, and neither pays nor is paid.
+- The revision's own charges and compensation add up to exactly zero.
+
+It's also proved that no route or job, however late it closes or revises a round, moves a ship from
+or to a minute that's over by the server's clock, or charges or pays one whose time has gone by
 (src/state.stet).
 
 These proofs start from an empty store, and show that each change keeps them true. They don't look
 back at rounds that an earlier release saved (NOTES.md), or say that a round ever closes.
 
-**Of exchanges** (src/deal.stet): the search only proposes them. One is made if and only if it's safe,
-moves only ships that trade their time, uses no time that has gone by, and saves a cent. The ships
-that it moves are paid for their delay or charged for their gain, and get equal shares of the saving,
-to within a cent. The others get nothing from it.
+**Of exchanges** (src/deal.stet): the search only proposes them. One is made if and only if it's
+safe, moves only ships that trade their time, uses no time that has gone by, and saves a cent. The
+ships that it moves are paid for their delay or charged for their gain, and get equal shares of the
+saving, to within a cent. The others get nothing from it.
 
-**Of who may change what** (src/state.stet): no route lets anyone but the center change a ship or its
-emergency priority, or anyone but its agent state or change its cost. None does either from the
-deadline on, or gives a ship to another agent.
+**Of who may change what** (src/state.stet): no route lets anyone but the center change a ship or
+its emergency priority, or anyone but its agent state or change its cost. None does either from the
+deadline on, except for a revision's emergency, or gives a ship to another agent.
 
 **Of sealed costs:**
 - A cost is sealed without change, and is what its owner and closing then read.
@@ -97,30 +160,40 @@ deadline on, or gives a ship to another agent.
   but the ship's agent. That's so in a closed round too, whose saved times and amounts are all that
   a reply can tell of it. This covers the five GETs that src/privacy.stet lists, and not timing.
 - The compiler checks the rest, for writes and later routes too. The table is private to
-  src/state.stet and its part src/sealed.stet, which unseals a cost only for its owner and for
-  closing. Only the deadline's job and the center's route may close a round.
+  src/state.stet and its part src/sealed.stet, which unseals a cost only for its owner, for closing
+  and for a revision. Only the deadline's job and the center's route may close a round, and only the
+  two emergency routes may revise one.
 
-**Of replies** (src/ships.stet): a GET shows a ship only to the center and its agent, with its stored
-name, agent and details. After closing it has the stored times and amount, and neither of those
-callers is refused it or finds it missing from their list. A ship's times, tides and priority, and a
-round's times and gap, are converted from a request without change.
+**Of replies** (src/ships.stet): a GET shows a ship only to the center and its agent, with its
+stored name, agent and details. After closing it has the latest stored times, the net amount and the
+history that the saved timetables give, and neither of those callers is refused it or finds it
+missing from their list. A revision only adds to a history (src/history.stet). A ship's times, tides
+and priority, and a round's times and gap, are converted from a request without change.
 
-All of this trusts the libraries that store rows, sign callers in and read and write JSON. The proofs
-of replies are about the functions that build them, and stop short of the handlers that call those.
+All of this trusts the libraries that store rows, sign callers in and read and write JSON. The
+proofs of replies are about the functions that build them, and stop short of the handlers that call
+those.
 
-**Checked on every write, and not proved:** every ship has a passage under arrival order, whether the
-ship or its round changes, and a round has at most 200 ships. Closing relies on both.
+**Checked on every write, and not proved:** until closing, every ship has a passage under arrival
+order, whether the ship or its round changes, and a round has at most 200 ships. Closing relies on
+both.
+
+**Checked on every revision:** ships that have entered, and earlier emergencies, keep their times.
+It's proved that a revision isn't saved otherwise, but only tested that the check always passes.
 
 **Only tested:**
 - That the search finds the savings, against a plain model, and the known best order where every
   ship is waiting and there are no tides.
-- That valid requests are accepted, and that a ship is refused only if it really has no time.
-- That each handler passes on its real caller and inputs, such as the cost that was sent, and that
-  ids rise in the order that ships are entered.
-- The times that an open round shows, and the replies to writes.
+- That valid requests are accepted, and that a ship or an emergency is refused only if it really has
+  no time. Revisions are compared with a plain model.
+- That each handler passes on its real caller and inputs, such as the cost or the new emergency that
+  was sent, and that ids rise in the order that ships are entered.
+- The times that an open round shows, the order of lists, a round's `revision`, and the replies to
+  writes.
 - That the whole server keeps a cost secret. Two worlds differ only in one cost, and others try
-  every route: before closing, with an exchange to come in one of them, and after it.
-- That a round closes on time, through races and crashes.
+  every route: before closing, with an exchange to come in one of them, after it, and after
+  revisions.
+- That a round closes on time, through races and crashes, and that a revision is saved whole.
 
-test/run.stet runs rounds of the largest size through the built server, and leaves one of them to
-close itself.
+test/run.stet runs rounds of the largest size through the built server, leaves one of them to close
+itself, and takes 20 emergencies in each.

@@ -1,4 +1,4 @@
-// Closing a round, which fixes every ship's passage and payment in one change.
+// Closing a round, which gives every ship its passage and payment in one change.
 import server/http
 import server/jobs
 import server/saved_state { Tx }

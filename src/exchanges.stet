@@ -5,9 +5,9 @@ import ./minutes { Minute }
 import ./money { HourlyCost }
 import ./timetable { Channel, is_arrival_order, Ship, Window }
 
-// Roughly how many times the search may look at a ship. Other writers wait while a round closes, so
-// a round that needs more keeps the exchanges that were found by then. This much takes up to half a
-// second, and a change to the store is meant to take no more than one.
+// Roughly how many times the search may look at a ship. Other writers wait while a round closes or
+// is revised, so a round that needs more keeps the exchanges that were found by then. This much
+// takes up to half a second, and a change to the store is meant to take no more than one.
 const max_work = 15_000_000
 
 // The deal at closing, which starts from arrival order.

@@ -39,7 +39,7 @@ fn outcome_of(state: State, caller: SignedIn<Text>, get: Get) -> Outcome {
 
 // Stating, changing or removing a ship's cost makes no difference to any reply or refusal, for
 // anyone but its agent. That's so in a closed round too, so there a reply depends on a cost only
-// through the passages that closing saved.
+// through the passages that closing and revisions saved.
 pub fn hidden_cost_changes_no_reply(
   edit state: State,
   caller: SignedIn<Text>,

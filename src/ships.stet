@@ -216,7 +216,7 @@ fn arrival_order(round: Round, line: [(Text, Entry)]) -> List<Minute> {
   }
 }
 
-// An open round's ships are in arrival order, and a closed round's in order of passage.
+// An open round's ships are in arrival order, and a closed round's as `Placed.rank` has them.
 fn placed_ships(state: State, round_id: Str) -> List<Placed> {
   round = error.found(state.rounds.get(round_id))
   line = state.line(round_id)
