@@ -1,7 +1,10 @@
 # Notes
 
 ## Open questions
-None.
+- Should a cost count again when its ship is handed back to the agent who stated it? The ticket on
+  handovers doesn't mention costs. For now it does, since otherwise the center could erase a cost by
+  handing the ship away and back, against rule 5. But the cost may be stale by then, and its agent
+  can't retract it while the ship is someone else's.
 
 ## What must always hold
 1. By the cost that I stated, closing never leaves my ship worse off than under arrival order, and a
@@ -17,6 +20,9 @@ None.
    my ship's time: never once it has entered, and never to an earlier time unless it is the
    emergency. Its history is only ever added to, so earlier amounts stand.
 7. My ship is never moved to a time that has gone by, or charged for one.
+8. A ship has exactly one agent at a time, and only the center changes who that is, never after
+   closing.
+9. A change of agent alone changes no ship's details, and no ship's time under arrival order.
 
 ## Other rules
 ### Times
@@ -55,7 +61,9 @@ None.
   closing, a reply depends on it only through the times and amounts that the caller may see, which
   are every ship's for the center, and their own ships' for an agent. In a small round, those can
   let either work out another ship's cost, and each revision's amounts can tell more.
-- A cost stays when the center amends its ship, and is deleted with the ship or the round.
+- A cost stays when the center amends or hands over its ship, and is deleted with the ship or the
+  round. It stays its own agent's, and only counts while the ship is theirs. So a new agent starts
+  with no stated cost, and a former one who gets the ship back finds theirs as they left it.
 - If the server is down at `closes_at`, the round closes when it's back, with the costs that were
   stated in time. A ship whose arrival-order time has gone by keeps that time, and neither pays nor
   is paid. The others trade from the current minute on. The channel is taken to have run in arrival
