@@ -37,7 +37,7 @@ fn retract(caller: SignedIn<Text>, request: Request, round_id: Str, ship_id: Str
   database.write(request, caller, (state, tx) => {
     access.require_agent(state, tx.user_id, round_id, ship_id)
     _ = state.open_round(round_id, tx.now)
-    state.remove_cost(round_id, ship_id)
+    state.remove_cost(round_id, ship_id, tx.user_id)
     http.empty(204)
   })
 }

@@ -38,26 +38,26 @@ fn outcome_of(state: State, caller: SignedIn<Text>, get: Get) -> Outcome {
 }
 
 // Stating, changing or removing a ship's cost makes no difference to any reply or refusal, for
-// anyone but its agent. That's so in a closed round too, so there a reply depends on a cost only
-// through the passages that closing and revisions saved.
+// anyone but its owner, whoever has the ship. That's so in a closed round too, so there a reply
+// depends on a cost only through the passages that closing and revisions saved.
 pub fn hidden_cost_changes_no_reply(
   edit state: State,
   caller: SignedIn<Text>,
   get: Get,
   round_id: Str,
   ship_id: Str,
+  owner: Str,
   other_cost: HourlyCost?,
 ) -> ProofOnly<Bool> fails nothing {
   claim result
 
-  entry = state.ships.get((round_id, ship_id)) else return proof_only(true)
-  if entry.agent_id == caller.id { return proof_only(true) }
+  if owner == caller.id { return proof_only(true) }
 
   before = outcome_of(state, caller, get)
   if other_cost is some(cost) {
-    state.put_cost(round_id, ship_id, entry.agent_id, cost)
+    state.put_cost(round_id, ship_id, owner, cost)
   } else {
-    state.remove_cost(round_id, ship_id)
+    state.remove_cost(round_id, ship_id, owner)
   }
 
   after = outcome_of(state, caller, get)

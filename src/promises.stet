@@ -47,12 +47,14 @@ pub spec fn rounds_are_apart(state: State) -> Bool {
   }
 }
 
-// So the cost that a ship is judged by is one that its own agent stated.
+// The cost that a ship is judged by is one that its own agent stated, and none outlasts its ship.
 pub spec fn costs_belong_to_agents(state: State) -> Bool {
-  every round_id: Text, ship_id: Text {
-    if state.stated_cost(round_id, ship_id) is not none {
-      state.ships.row((round_id, ship_id)) is some(entry)
-        and state.is_cost_of(entry.agent_id, round_id, ship_id)
+  every round_id: Text, ship_id: Text, user_id: Text {
+    cost = state.cost_stated_by(user_id, round_id, ship_id)
+    if state.ships.row((round_id, ship_id)) is some(entry) {
+      entry.agent_id != user_id or state.stated_cost(round_id, ship_id) == cost
+    } else {
+      cost is none
     }
   }
 }

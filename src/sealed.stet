@@ -2,15 +2,47 @@
 // rows or test a guess against one. Whatever is added here has to give nothing away.
 part of state
 
-pub fn State.put_cost(edit self, round_id: Str, ship_id: Str, owner: Str, cost: HourlyCost) {
-  claim @stated_cost(round_id, ship_id) == some(cost) and @is_cost_of(owner, round_id, ship_id)
+// What each agent has stated for one ship, by their id. Only its present agent's cost counts.
+data Costs { by_agent: Map<Text, Private<HourlyCost>> = Map() }
 
-  @costs.put((round_id, ship_id), Private(owner, cost))
+Costs is store.Row {
+  version = 2
+  fn upgrade(take old: Private<HourlyCost>) -> Costs {
+    var costs = Costs {}
+    costs.by_agent[old.owner] = old
+    costs
+  }
 }
 
-pub fn State.remove_cost(edit self, round_id: Str, ship_id: Str) {
-  claim @stated_cost(round_id, ship_id) is none
+// Whether the two differ in nothing but this agent's own cost.
+fn differ_only_for(agent_id: Str, was: Costs, new: Costs) -> Bool {
+  was.by_agent.all((id, _) => id == agent_id or new.by_agent.has(id))
+    and new.by_agent.all((id, cost) => {
+      if id == agent_id { cost.owner == agent_id } else { was.by_agent.get(id) == cost }
+    })
+}
 
+pub fn State.put_cost(edit self, round_id: Str, ship_id: Str, owner: Str, cost: HourlyCost) {
+  claim @cost_stated_by(owner, round_id, ship_id) == some(cost)
+
+  var costs = @costs.get((round_id, ship_id)) else Costs {}
+  costs.by_agent[owner] = Private(owner, cost)
+  @costs.put((round_id, ship_id), costs)
+}
+
+pub fn State.remove_cost(edit self, round_id: Str, ship_id: Str, owner: Str) {
+  claim @cost_stated_by(owner, round_id, ship_id) is none
+
+  var costs = @costs.get((round_id, ship_id)) else return
+  _ = costs.by_agent.swap_remove(owner)
+  if costs.by_agent.is_empty() {
+    @costs.remove((round_id, ship_id))
+  } else {
+    @costs.put((round_id, ship_id), costs)
+  }
+}
+
+pub fn State.remove_ship_costs(edit self, round_id: Str, ship_id: Str) {
   @costs.remove((round_id, ship_id))
 }
 
@@ -18,14 +50,10 @@ pub fn State.remove_costs(edit self, round_id: Str) { _ = @costs.remove_range(:u
 
 // Someone else's cost looks just like one that was never stated.
 pub fn State.own_cost(self, caller: SignedIn<Text>, round_id: Str, ship_id: Str) -> HourlyCost? {
-  claim result
-    == if @is_cost_of(caller.id, round_id, ship_id) {
-      @stated_cost(round_id, ship_id)
-    } else {
-      none
-    }
+  claim result == @cost_stated_by(caller.id, round_id, ship_id)
 
-  stored = try @costs.get((round_id, ship_id))
+  costs = try @costs.get((round_id, ship_id))
+  stored = try costs.by_agent.get(caller.id)
   try stored.read(private_rows.read_as(caller.id))
 }
 
@@ -36,17 +64,22 @@ pub fn State.unseal(self, round_id: Str, ship_ids: [Text]) -> List<HourlyCost?> 
   claim every i, id in ship_ids { result[i] == @stated_cost(round_id, id) }
 
   ship_ids.map(id => {
-    stored = try @costs.get((round_id, id))
-    try stored.read(private_rows.read_as(stored.owner))
+    entry = try @ships.get((round_id, id))
+    costs = try @costs.get((round_id, id))
+    stored = try costs.by_agent.get(entry.agent_id)
+    try stored.read(private_rows.read_as(entry.agent_id))
   })
 }
 
+// The cost that a ship is judged by, which is one that its own agent stated.
 pub spec fn State.stated_cost(self, round_id: Str, ship_id: Str) -> HourlyCost? {
-  stored = @costs.row((round_id, ship_id)) else return none
-  cost = stored.read(private_rows.read_as(stored.owner)) else return none
-  cost
+  entry = @ships.row((round_id, ship_id)) else return none
+  @cost_stated_by(entry.agent_id, round_id, ship_id)
 }
 
-pub spec fn State.is_cost_of(self, user_id: Str, round_id: Str, ship_id: Str) -> Bool {
-  @costs.row((round_id, ship_id)) is some(stored) and stored.owner == user_id
+pub spec fn State.cost_stated_by(self, user_id: Str, round_id: Str, ship_id: Str) -> HourlyCost? {
+  costs = @costs.row((round_id, ship_id)) else return none
+  stored = costs.by_agent.get(user_id) else return none
+  cost = stored.read(private_rows.read_as(user_id)) else return none
+  cost
 }

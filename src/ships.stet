@@ -294,7 +294,7 @@ fn withdraw(center: Staff<Text>, request: Request, round_id: Str, ship_id: Str) 
     round = state.open_round(round_id, tx.now)
     _ = error.found(state.ships.get((round_id, ship_id)))
     state.ships.remove((round_id, ship_id))
-    state.remove_cost(round_id, ship_id)
+    state.remove_ship_costs(round_id, ship_id)
 
     // A ship that moves up may take the tide that a later one needs.
     _ = arrival_order(round, state.line(round_id))

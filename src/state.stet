@@ -81,8 +81,8 @@ pub const max_ships = 200
 
 pub type State {
   pub rounds: store.Table<Text, Round, store.InMemory, RoundIndexes> = store.Table(),
-  pub ships: store.Table<(Text, Text), Entry> = store.Table(),            // by round and ship
-  costs: store.Table<(Text, Text), Private<HourlyCost>> = store.Table(),  // by the ship's key
+  pub ships: store.Table<(Text, Text), Entry> = store.Table(),  // by round and ship
+  costs: store.Table<(Text, Text), Costs> = store.Table(),      // by the ship's key
 }
 
 pub State is store.Tables
@@ -340,10 +340,10 @@ pub State is saved_state.Stored {
       message: "the round has too many ships",
     )
 
-    agent_states_cost = costs.all_changes(before.costs, (key, _, new) => {
+    agent_states_cost = costs.all_changes(before.costs, (key, was, new) => {
       entry = ships.get(key) else return new is none
       entry.agent_id == tx.user_id
-        and (new is not some(cost) or cost.owner == tx.user_id)
+        and differ_only_for(tx.user_id, was else Costs {}, new else Costs {})
         and rounds.get(key.0) is some(round)
         and round.passages is none
         and tx.now < round.closes_at

@@ -129,7 +129,7 @@ test "a round's ships are limited" {
     == "the round has too many ships"
 }
 
-fn put_cost(edit state: State, owner: Str) { state.costs.put(("r", "a"), Private(owner, 500)) }
+fn put_cost(edit state: State, owner: Str) { state.put_cost("r", "a", owner, 500) }
 
 test "only a ship's agent states its cost, and only before closing" {
   var open = with_open_round()
@@ -141,6 +141,35 @@ test "only a ship's agent states its cost, and only before closing" {
 
   put_cost(edit open, "ann")
   expect refusal(open, "center", now, state => state.costs.remove(("r", "a"))) == rule
+}
+
+test "a ship's agent can't touch a cost that another stated for it" {
+  var open = with_open_round()
+  put_cost(edit open, "bo")
+  (now, rule) = (closing - 1s, "only a ship's agent states its cost, and only before closing")
+  expect refusal(open, "ann", now, state => put_cost(edit state, "ann")) == ""
+  expect refusal(open, "ann", now, state => state.put_cost("r", "a", "bo", 600)) == rule
+  for user_id in ["ann", "bo", "center"] {
+    expect refusal(open, user_id, now, state => state.remove_cost("r", "a", "bo")) == rule
+  }
+
+  forged = Costs { by_agent: Map.of_pairs([("ann", Private<HourlyCost>("bo", 500))]) }
+  expect refusal(with_open_round(), "ann", now, state => state.costs.put(("r", "a"), forged))
+    == rule
+}
+
+test "only the cost that a ship's own agent stated is unsealed" {
+  var state = with_open_round()
+  put_cost(edit state, "bo")
+  expect state.unseal("r", ["a"]) == [none]
+  state.put_cost("r", "a", "ann", 700)
+  expect state.unseal("r", ["a"]) == [some(700)]
+}
+
+test "a cost that an earlier release saved is still its agent's" {
+  var state = with_open_round()
+  state.costs.put(("r", "a"), Costs.upgrade(Private<HourlyCost>("ann", 500)))
+  expect state.unseal("r", ["a"]) == [some(500)]
 }
 
 test "a cost is deleted with its ship" {
