@@ -170,7 +170,7 @@ test "the center amends a ship, and what it leaves out stays" {
     first = port.enter("First", "ann", "10:00")
     deep = port.enter("Deep", "bo", "10:30", on_tides([("12:00", "14:00")]))
     expect port.bo.patch(deep, `{"is_emergency":true}`).status() == 403
-    expect port.center.patch(deep, `{"agent":"ann"}`).status() == 400
+    expect port.center.patch(deep, `{"agent_id":"ann"}`).status() == 400
     expect port.center.patch(first, `{"passage_minutes":61}`).text_at("ship") == "Deep"
 
     expect port.center.patch(deep, `{"is_emergency":true}`).status() == 200
@@ -671,6 +671,107 @@ test "whatever fails, a revision is saved whole or not at all" {
     } else {
       expect port.outcome_seen_by(port.center) == ["Borealis 06:00 -50000", "Aurora 07:00 50000"]
     }
+  })
+}
+
+// Ann's Aurora and then Bo's Borealis were entered, and both arrive at 03:00. Returns the port, a
+// third agent called Cy, and the two paths.
+fn tied_round() -> (Port, TestClient, Text, Text) {
+  port = open_morning_port()
+  (aurora, borealis) = (port.enter("Aurora", "ann", "03:00"), port.enter("Borealis", "bo", "03:00"))
+  (port, sign_up("cy"), aurora, borealis)
+}
+
+test "a ship that's handed over keeps its id and place, and is the new agent's for good at closing" {
+  with_server(() => {
+    (port, cy, aurora, borealis) = tied_round()
+    entered = port.center.get(aurora).body
+    handed = port.hand_over(aurora, "CY")
+    expect handed.status() == 200 and handed.body == entered.replace(`"ann"`, `"cy"`)
+    expect port.queue_seen_by(port.center) == ["Aurora 06:00", "Borealis 07:00"]
+    expect port.queue_seen_by(cy) == ["Aurora 06:00"] and cy.get(aurora).body == handed.body
+    expect port.queue_seen_by(port.ann) == [] and port.ann.get(aurora).status() == 404
+
+    expect state_cost(cy, aurora, 100_00).status() == 204
+    expect state_cost(port.bo, borealis, 900_00).status() == 204
+    port.close()
+    expect port.outcome_seen_by(port.center) == ["Borealis 06:00 -50000", "Aurora 07:00 50000"]
+    expect port.outcome_seen_by(cy) == ["Aurora 07:00 50000"]
+    expect port.outcome_seen_by(port.ann) == []
+
+    expect conflict_in(port.hand_over(aurora, "ann")) == "closed"
+    expect cy.get(aurora).text_at("agent") == "cy"
+    power_loss()
+    start([])
+    expect cy.get(aurora).text_at("agent") == "cy" and port.ann.get(aurora).status() == 404
+  })
+}
+
+test "one request both hands a ship over and amends it" {
+  with_server(() => {
+    (port, _, aurora, _) = tied_round()
+    body = `{"agent":"bo","arrives_at":"2027-03-02T04:00:00Z"}`
+    expect port.center.patch(aurora, body).status() == 200
+    expect port.queue_seen_by(port.bo) == ["Borealis 06:00", "Aurora 07:00"]
+  })
+}
+
+test "a refused handover saves nothing" {
+  with_server(() => {
+    (port, cy, aurora, _) = tied_round()
+    entered = port.ann.get(aurora).body
+    for (body, code) in [
+      (`{"agent":"cy","name":"Borealis"}`, "duplicate_ship"),
+      (`{"agent":"cy","arrives_at":"2027-03-02T19:01:00Z"}`, "no_passage"),
+    ] {
+      expect conflict_in(port.center.patch(aurora, body)) == code
+    }
+
+    for body in [
+      `{"agent":"nobody"}`,
+      `{"agent":"center"}`,
+      `{"agent":null}`,
+      `{"agent":""}`,
+      `{"agent":"nobody","name":"Astra"}`,
+      `{"agent":"cy","passage_minutes":0}`,
+    ] {
+      expect port.center.patch(aurora, body).status() == 400
+    }
+
+    for agent in [port.ann, cy] { expect agent.patch(aurora, `{"agent":"cy"}`).status() == 403 }
+    expect port.ann.get(aurora).body == entered and port.queue_seen_by(cy) == []
+
+    wait(20h)
+    expect conflict_in(port.hand_over(aurora, "cy")) == "closed"
+  })
+}
+
+test "a ship may be handed to its present agent, or back to a former one" {
+  with_server(() => {
+    (port, cy, aurora, _) = tied_round()
+    entered = port.ann.get(aurora).body
+    for agent in ["ann", "ANN"] {
+      same = port.hand_over(aurora, agent)
+      expect same.status() == 200 and same.body == entered
+    }
+
+    for agent in ["cy", "ann"] {
+      expect port.hand_over(aurora, agent).text_at("agent") == agent
+    }
+
+    expect port.queue_seen_by(port.ann) == ["Aurora 06:00"] and port.ann.get(aurora).body == entered
+    expect port.queue_seen_by(cy) == []
+  })
+}
+
+test "a handover keeps a ship's tides and priority, and a later amendment keeps its new agent" {
+  with_server(() => {
+    port = open_port()
+    tides = on_tides([("15:00", "16:00"), ("20:00", "21:00")])
+    deep = port.enter("Deep", "ann", "10:00", tides + as_emergency)
+    entered = port.ann.get(deep).body
+    expect port.hand_over(deep, "bo").body == entered.replace(`"ann"`, `"bo"`)
+    expect port.center.patch(deep, `{"name":"Deeper"}`).text_at("agent") == "bo"
   })
 }
 

@@ -94,6 +94,10 @@ pub fn Port.try_emergency(self, name: Str, agent: Str, arrives: Str, more: Str =
   @center.post("{@round}/emergencies", body)
 }
 
+pub fn Port.hand_over(self, ship: Str, agent: Str) -> Reply {
+  @center.patch(ship, json.object().put("agent", agent).finish())
+}
+
 pub fn Port.declare(self, ship: Str) -> Reply { @center.post("{ship}/emergency", "") }
 
 // Returns the new ship's path.

@@ -34,6 +34,7 @@ pub data Details is Json {
   is_emergency: Bool = false,
 }
 
+// What the center sends to enter a ship. An amendment has any of the same fields.
 data NewShip is Json { agent: Text, details: format.Flat<Details> }
 
 // The ship is just as the center described it.
@@ -276,15 +277,15 @@ fn amend(
   request: Request,
   round_id: Str,
   ship_id: Str,
-  patch: http.Patch<Details>,
+  patch: http.Patch<NewShip>,
 ) -> Response {
   database.write(request, center, (state, tx) => {
     _ = state.open_round(round_id, tx.now)
     entry = error.found(state.ships.get((round_id, ship_id)))
-    details = patch.applied_to(details_of(entry))
-    amended = Entry { ..entry, name: details.name, ship: details.ship() }
-    state.ships.put((round_id, ship_id), amended)
-    require_own_name(state, round_id, ship_id, details.name)
+    was = NewShip { agent: entry.agent_name, details: format.Flat(details_of(entry)) }
+    new = patch.applied_to(was)
+    state.ships.put((round_id, ship_id), new_entry(tx, new.agent, new.details.value))
+    require_own_name(state, round_id, ship_id, new.details.value.name)
     http.json_of(200, confirm(state, round_id, ship_id))
   })
 }

@@ -297,6 +297,21 @@ pub State is saved_state.Stored {
     kept_rounds_are_apart = tx.keeps_rule("rounds are a safe gap apart", rounds_are_apart)
     proved require kept_rounds_are_apart
 
+    // Not even a revision may hand a ship over, since its amounts rest on its agent's cost.
+    center_hands_over = ships.all_changes(before.ships, ((round_id, _), was, new) => {
+      if was is none or new is none or was?.agent_id == new?.agent_id { return true }
+      is_center
+        and rounds.get(round_id) is some(round)
+        and round.passages is none
+        and tx.now < round.closes_at
+    })
+
+    kept_center_hands_over = tx.keeps_rule(
+      "only the center changes a ship's agent, and only before closing",
+      center_hands_over,
+    )
+    proved require kept_center_hands_over
+
     // This is also what keeps emergency priority out of agents' hands. Neither this nor the rule on
     // costs calls `is_open`, which the routes do, or a mistake there would change the rules too.
     center_enters_ships = ships.all_changes(before.ships, ((round_id, ship_id), _, _) => {
@@ -311,14 +326,6 @@ pub State is saved_state.Stored {
       center_enters_ships,
     )
     proved require kept_center_enters_ships
-
-    // Otherwise a ship could be judged by a cost that someone else stated.
-    agent_stays = ships.all_changes(before.ships, (_, was, new) => {
-      was is none or new is none or was?.agent_id == new?.agent_id
-    })
-
-    kept_agent_stays = tx.keeps_rule("a ship keeps its agent", agent_stays)
-    proved require kept_agent_stays
 
     // Closing relies on this, and an edit to either a ship or its round can break it.
     all_can_pass = ships.all_changes(before.ships, ((round_id, ship_id), _, _) => {

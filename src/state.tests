@@ -85,12 +85,22 @@ test "only the center edits ships, and only before closing" {
   expect refusal(open, "center", closing, state => put_ship(edit state, "a", urgent)) == rule
 }
 
-test "a ship keeps its agent" {
-  handed_over = Entry { name: "Aurora", agent_id: "bo", agent_name: "bo", ship: fleets.ship(0, 30) }
+fn hand_to_bo(edit state: State) {
+  _ = state.ships.update(("r", "a"), entry => {
+    entry.agent_id = "bo"
+    entry.agent_name = "bo"
+  })
+}
+
+test "only the center changes a ship's agent, and only before closing" {
   (open, now) = (with_open_round(), closing - 1s)
-  expect refusal(open, "center", now, state => state.ships.put(("r", "b"), handed_over)) == ""
-  expect refusal(open, "center", now, state => state.ships.put(("r", "a"), handed_over))
-    == "a ship keeps its agent"
+  rule = "only the center changes a ship's agent, and only before closing"
+  for_bo = Entry { name: "Aurora", agent_id: "bo", agent_name: "bo", ship: fleets.ship(0, 30) }
+  expect refusal(open, "center", now, state => state.ships.put(("r", "b"), for_bo)) == ""
+  expect refusal(open, "center", now, hand_to_bo) == ""
+  for other in ["ann", "bo", ""] { expect refusal(open, other, now, hand_to_bo) == rule }
+  expect refusal(open, "center", closing, hand_to_bo) == rule
+  expect refusal(with_closed_round(), "center", now, hand_to_bo) == rule
 }
 
 test "every ship has a passage under arrival order" {
