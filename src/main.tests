@@ -775,6 +775,92 @@ test "a handover keeps a ship's tides and priority, and a later amendment keeps 
   })
 }
 
+fn cost_seen_by(agent: TestClient, ship: Str) -> Text {
+  agent.get("{ship}/cost").json_at("cents_per_hour")
+}
+
+// By Ann's cost, Aurora would sell her place both at closing and in the revision.
+test "a former agent's cost is neither shown to the new one nor used for their ship" {
+  with_server(() => {
+    (port, cy) = (open_port(), sign_up("cy"))
+    (aurora, _) = enter_pair(port)
+    corvus = port.enter("Corvus", "bo", "14:00")
+    _ = state_cost(port.bo, corvus, 900_00)
+    expect port.hand_over(aurora, "cy").status() == 200
+    expect cost_seen_by(cy, aurora) == "null"
+    for reply in [
+      port.ann.get("{aurora}/cost"),
+      port.ann.delete("{aurora}/cost"),
+      state_cost(port.ann, aurora, 1),
+    ] {
+      expect reply.status() == 404
+    }
+
+    port.close()
+    expect port.outcome_seen_by(cy) == ["Aurora 12:00 0"]
+    _ = port.try_emergency("Mercy", "bo", "11:00", on_tides([("12:00", "13:00")]))
+    expect port.outcome_seen_by(cy) == ["Aurora 13:00 0"]
+  })
+}
+
+test "no handover, and nothing that another agent does, changes the cost that Ann stated" {
+  with_server(() => {
+    (port, cy) = (open_port(), sign_up("cy"))
+    (aurora, _) = enter_pair(port)
+    expect port.hand_over(aurora, "ANN").status() == 200
+    expect port.center.patch(aurora, `{"agent":"cy","name":"Borealis"}`).status() == 409
+    expect cost_seen_by(port.ann, aurora) == "10000"
+
+    _ = port.hand_over(aurora, "cy")
+    expect state_cost(cy, aurora, 500).status() == 204 and cost_seen_by(cy, aurora) == "500"
+    expect cy.delete("{aurora}/cost").status() == 204 and cost_seen_by(cy, aurora) == "null"
+    expect state_cost(cy, aurora, 2_000_00).status() == 204
+    power_loss()
+    start([])
+
+    _ = port.hand_over(aurora, "ann")
+    expect cost_seen_by(port.ann, aurora) == "10000" and cy.get("{aurora}/cost").status() == 404
+    port.close()
+    expect port.outcome_seen_by(port.center) == pair_outcome
+  })
+}
+
+test "a ship that two agents stated costs for can be withdrawn, or its round canceled" {
+  is_canceled = each(false, true)
+  with_server(() => {
+    port = open_port()
+    (aurora, _) = enter_pair(port)
+    _ = port.hand_over(aurora, "bo")
+    expect state_cost(port.bo, aurora, 500).status() == 204
+    expect port.center.delete(if is_canceled { port.round } else { aurora }).status() == 204
+  })
+}
+
+test "a handover that races with closing counts if and only if it was accepted" {
+  with_server(() => {
+    (port, cy) = (open_port(), sign_up("cy"))
+    (aurora, _) = enter_pair(port)
+    statuses = simulate(only: [], () => tasks.map_index(4, i => match i {
+      0 => port.hand_over(aurora, "cy").status()
+      1 => state_cost(cy, aurora, 500_00).status()
+      2 => state_cost(port.ann, aurora, 300_00).status()
+      else => port.center.post("{port.round}/close", "").status()
+    }))
+
+    expect statuses[3] == 200
+    outcome = match statuses[..3] {
+      [200, 204, 204 | 404] => "Aurora 13:00 70000"
+      [200, 404 | 409, 204 | 404] => "Aurora 12:00 0"
+      [409, 404, 204] => "Aurora 13:00 60000"
+      [409, 404, 409] => "Aurora 13:00 50000"
+      else => panic("no order of the requests gives {statuses}")
+    }
+
+    (agent, outsider) = if statuses[0] == 200 { (cy, port.ann) } else { (port.ann, cy) }
+    expect port.outcome_seen_by(agent) == [outcome] and port.outcome_seen_by(outsider) == []
+  })
+}
+
 // This runs in two worlds, and Ann states a cost in only one. Then the others try every route, and
 // the test fails if they're sent anything different. Bo states no cost, so no payment can tell.
 test "nobody else can tell whether Ann has stated a cost" {
@@ -787,6 +873,46 @@ test "nobody else can tell whether Ann has stated a cost" {
       outsiders: [port.center, port.bo, anonymous()],
       () => state_cost(port.ann, ship, 500),
     )
+  })
+}
+
+// Bo's cost would buy Aurora's place, if Ann's still counted.
+test "neither a new agent nor the center can tell whether the former one stated a cost" {
+  set_time_limit(5m)
+  is_closed = each(false, true)
+  two_worlds.run(with_server, worlds => {
+    (port, cy) = (open_port(), sign_up("cy"))
+    aurora = port.enter("Aurora", "ann", "10:00")
+    _ = state_cost(port.bo, port.enter("Borealis", "bo", "10:30"), 900_00)
+    _ = worlds.secretly(
+      owner: port.ann,
+      outsiders: [port.center, port.bo, cy],
+      () => state_cost(port.ann, aurora, 500),
+    )
+
+    _ = cost_seen_by(port.ann, aurora)  // The test needs its owner to see the secret.
+    expect port.hand_over(aurora, "cy").status() == 200
+    if is_closed {
+      port.close()
+      for client in [port.center, port.bo, cy] { try_closed_writes(client, port.round, aurora) }
+    }
+  })
+}
+
+test "an agent who gets a ship back can't tell whether a cost was stated for it meanwhile" {
+  two_worlds.run(with_server, worlds => {
+    port = open_port()
+    aurora = port.enter("Aurora", "ann", "10:00")
+    _ = state_cost(port.ann, aurora, 100_00)
+    _ = port.hand_over(aurora, "bo")
+    _ = worlds.secretly(
+      owner: port.bo,
+      outsiders: [port.center, port.ann],
+      () => state_cost(port.bo, aurora, 500),
+    )
+
+    _ = cost_seen_by(port.bo, aurora)
+    expect port.hand_over(aurora, "ann").status() == 200
   })
 }
 
@@ -900,7 +1026,7 @@ fn set_up_customer(name: Str) -> Customer {
   tides = on_tides([("02:00", "05:00"), ("14:00", "17:00")]).replace("2027-03-01", day)
   ship = center.post(ships, new_ship("{name} star", name, "10:00", tides))
   path = "{ships}/{ship.text_at("id")}"
-  _ = center.patch(path, `{"passage_minutes":45` + tides + "}")
+  _ = center.patch(path, `{"agent":"` + name + `","passage_minutes":45` + tides + "}")
   _ = state_cost(agent, path, 12_000)
 
   set_up_revised_round(center, name, day.replace("-03-", "-04-"))
