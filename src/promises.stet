@@ -59,6 +59,16 @@ pub spec fn costs_belong_to_agents(state: State) -> Bool {
   }
 }
 
+// While its ship is in the round, nobody else's change adds to, alters or erases what I stated.
+pub spec fn leaves_others_costs(before: State, after: State, caller_id: Str) -> Bool {
+  every round_id: Text, ship_id: Text, user_id: Text {
+    if user_id != caller_id and after.ships.row((round_id, ship_id)) is not none {
+      after.cost_stated_by(user_id, round_id, ship_id)
+        == before.cost_stated_by(user_id, round_id, ship_id)
+    }
+  }
+}
+
 // The harm itself: no two ships are ever sent within the gap of either one's round.
 pub proof fn no_two_ships_come_close(
   state: State,
@@ -191,7 +201,8 @@ pub proof fn baselines_are_true(
 pub spec fn has_same_ships(before: State, after: State, round_id: Str) -> Bool {
   every ship_id: Text {
     ship_at_closing(after, round_id, ship_id) == ship_at_closing(before, round_id, ship_id)
-      and after.stated_cost(round_id, ship_id) == before.stated_cost(round_id, ship_id)
+      and (ship_at_closing(before, round_id, ship_id) is none
+        or after.stated_cost(round_id, ship_id) == before.stated_cost(round_id, ship_id))
   }
 }
 

@@ -374,6 +374,8 @@ pub State is saved_state.Stored {
         promises.costs_belong_to_agents(after)
       }
 
+      proved require promises.leaves_others_costs(before, after, tx.user_id)
+
       proof promises.untouched_rounds_stay_settled(before, after)
       proved require if promises.closed_rounds_are_settled(before) {
         promises.closed_rounds_are_settled(after)
