@@ -1,4 +1,6 @@
 // The routes for a round's ships.
+part ships_proofs
+
 import error
 import format
 import json { Json }
@@ -9,7 +11,7 @@ import server/verbs { Verbs }
 import ./access
 import ./history { Step }
 import ./minutes { Minute, WholeMinute }
-import ./state { center_role, database, Entry, Round, ShipName, State }
+import ./state { center_role, database, Entry, is_ahead, Round, ShipName, State }
 import ./timetable { Crossing, Ship, Window }
 
 pub fn add_routes(edit router: http.Router<Text>) {
