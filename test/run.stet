@@ -17,6 +17,7 @@ data Made is Json { id: Text }
 data Progress is Json { is_closed: Bool }
 data Tide is Json { from: Moment, until: Moment }
 data Cost is Json { cents_per_hour: Int }
+data Handover is Json { agent: Text }
 
 data Passage is Json {
   enters_at: Moment,
@@ -160,6 +161,40 @@ fn check_outcome(listed: [Listed], entered: Map<Text, (NewShip, Int)>, revision:
   saved / 60
 }
 
+fn state_cost(agent: web.Client, round: Str, ship: Str, cents_per_hour: Int) {
+  body = json.encode(Cost { cents_per_hour })
+  _ = agent.request("/rounds/{round}/ships/{ship}/cost", web.Request {
+    method: "PUT",
+    body: :json(body),
+  })
+}
+
+fn hand_over(center: web.Client, round: Str, ship: Str, agent: Str) {
+  body = json.encode(Handover { agent })
+  _ = center.request("/rounds/{round}/ships/{ship}", web.Request {
+    method: "PATCH",
+    body: :json(body),
+  })
+}
+
+// Hands some of a full round's ships to Bo and back. The outcome is checked by Ann's costs, so his
+// mustn't count.
+fn hand_over_and_back(center: web.Client, bo: web.Client, round: Str, ships: [Text]) {
+  began = Clock.monotonic()
+  listed = center.get_json<json.RawJson>("/rounds/{round}/ships")
+  for ship in ships {
+    hand_over(center, round, ship, "bo")
+    state_cost(bo, round, ship, highest_cost)
+    hand_over(center, round, ship, "ann")
+  }
+
+  check(
+    center.get_json<json.RawJson>("/rounds/{round}/ships") == listed,
+    "handovers change no ship",
+  )
+  Console.print("{2 * ships.size} handovers took {Clock.monotonic() - began}")
+}
+
 // Waits for the deadline's job, and returns how long after the deadline the round closed.
 fn wait_for_closing(center: web.Client, round: Str, closes_at: Moment) -> Duration {
   while not center.get_json<Progress>("/rounds/{round}").is_closed {
@@ -230,7 +265,12 @@ fn revise_round(
 
 // Fills a round, closes it, revises it and checks it. Returns its id and its ships. The tidal round
 // is the most work, and is left to the deadline's job, whose limit on CPU time isn't the route's.
-fn run_round(center: web.Client, ann: web.Client, traffic: Traffic) -> (Text, Ships) {
+fn run_round(
+  center: web.Client,
+  ann: web.Client,
+  bo: web.Client,
+  traffic: Traffic,
+) -> (Text, Ships) {
   starts_at = (Clock.now() + 1h).round_up(1m) + longest_round * Int(traffic)
   terms = Terms {
     closes_at: if traffic is :tidal { Clock.now() + time_to_fill } else { starts_at },
@@ -244,14 +284,11 @@ fn run_round(center: web.Client, ann: web.Client, traffic: Traffic) -> (Text, Sh
   for number in 0..most_ships {
     (ship, cost) = draw_ship(traffic, number, starts_at, edit rng)
     id = center.post_json<Made>("/rounds/{round}/ships", json.encode(ship)).id
-    body = json.encode(Cost { cents_per_hour: cost })
-    _ = ann.request("/rounds/{round}/ships/{id}/cost", web.Request {
-      method: "PUT",
-      body: :json(body),
-    })
-
+    state_cost(ann, round, id, cost)
     entered[id] = (ship, cost)
   }
+
+  hand_over_and_back(center, bo, round, entered.keys().first_items(10))
 
   took = if traffic is :tidal {
     wait_for_closing(center, round, terms.closes_at)
@@ -276,7 +313,8 @@ fn run_round(center: web.Client, ann: web.Client, traffic: Traffic) -> (Text, Sh
 fn main() {
   var server = start()
   (center, ann) = (signed_in("/login", "center"), signed_in("/join", "ann"))
-  rounds = Traffic.all.map(traffic => run_round(center, ann, traffic))
+  bo = signed_in("/join", "bo")
+  rounds = Traffic.all.map(traffic => run_round(center, ann, bo, traffic))
 
   // The outcomes are really on the disk.
   _ = exec.stop(server, :kill, 0s)
