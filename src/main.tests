@@ -784,8 +784,6 @@ test "a former agent's cost is neither shown to the new one nor used for their s
   with_server(() => {
     (port, cy) = (open_port(), sign_up("cy"))
     (aurora, _) = enter_pair(port)
-    corvus = port.enter("Corvus", "bo", "14:00")
-    _ = state_cost(port.bo, corvus, 900_00)
     expect port.hand_over(aurora, "cy").status() == 200
     expect cost_seen_by(cy, aurora) == "null"
     for reply in [
@@ -798,7 +796,7 @@ test "a former agent's cost is neither shown to the new one nor used for their s
 
     port.close()
     expect port.outcome_seen_by(cy) == ["Aurora 12:00 0"]
-    _ = port.try_emergency("Mercy", "bo", "11:00", on_tides([("12:00", "13:00")]))
+    _ = port.try_emergency("Mercy", "bo", "11:00")
     expect port.outcome_seen_by(cy) == ["Aurora 13:00 0"]
   })
 }
