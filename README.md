@@ -41,6 +41,22 @@ saving:
     ["Borealis","2040-05-01T06:00:00.000Z","2040-05-01T06:50:00.000Z",50000,0]
     ["Aurora","2040-05-01T07:00:00.000Z","2040-05-01T07:50:00.000Z",0,50000]
 
+## Handing a ship to another agent
+
+Until closing, the center may amend a ship's `agent`, alone or with its other fields. In the
+example, before the round is closed:
+
+    cy=$(token join cy)
+    call $center PATCH $round/ships/$aurora '{"agent":"cy"}' | jq -r .agent
+
+The ship keeps its id, its other details and its place in arrival order. From then on it's Cy's, and
+Ann gets 404 for it. The name may be in any case. One with no account, a center's, or null gets 400,
+and a refused request saves nothing.
+
+**A cost isn't handed over.** Cy can't see Ann's, and it doesn't count while the ship is his, so the
+ship takes no part in trades until he states his own. If it's handed back to Ann, hers counts again,
+as she left it.
+
 ## Emergencies after closing
 
 **Agents: an emergency can cost your ship its time, and nothing is refunded.** Making room is
@@ -83,7 +99,7 @@ Mercy takes 06:00. Borealis is back at 07:00, and still owes the $500:
 | `DELETE /rounds/:r` | center | Cancels an open round |
 | `POST /rounds/:r/close` | center | Closes it now. Otherwise it closes itself at `closes_at` |
 | `POST /rounds/:r/ships` | center | `name`, `agent`, `arrives_at`, `passage_minutes`, and optionally `tide_windows` and `is_emergency` |
-| `PATCH`, `DELETE /rounds/:r/ships/:s` | center | Amends anything but the agent, or withdraws the ship |
+| `PATCH`, `DELETE /rounds/:r/ships/:s` | center | Amends any of an entry's fields, including `agent`, or withdraws the ship |
 | `POST /rounds/:r/emergencies` | center | Enters an emergency in a closed round, with any entry's fields but `is_emergency` |
 | `POST /rounds/:r/ships/:s/emergency` | center | Declares a ship of a closed round an emergency |
 | `GET /rounds/:r/ships`, `/rounds/:r/ships/:s` | center, or the ship's agent | Adds `arrival_order_enters_at`, `history`, and after closing a `passage` with `enters_at`, `leaves_at`, `charge_cents` and `compensation_cents` |
@@ -152,13 +168,21 @@ saving, to within a cent. The others get nothing from it.
 
 **Of who may change what** (src/state.stet): no route lets anyone but the center change a ship or
 its emergency priority, or anyone but its agent state or change its cost. None does either from the
-deadline on, except for a revision's emergency, or gives a ship to another agent.
+deadline on, except for a revision's emergency. Only the center changes a ship's agent, and never
+after closing or the deadline. While a ship is in its round, a cost that an agent stated for it is
+changed or erased by nobody else, whoever the ship is handed to.
+
+**Of a handover** (src/ships_proofs.stet): saving a ship's own details under another agent changes
+no ship's details, place in line or time under arrival order. That the route saves just that, for
+the agent who was named, is only tested.
 
 **Of sealed costs:**
-- A cost is sealed without change, and is what its owner and closing then read.
+- A cost is sealed without change, and is what its owner then reads. Closing and revisions read only
+  the one that the ship's present agent stated.
 - Stating, changing or removing a cost makes no difference to any GET's reply or refusal, for anyone
-  but the ship's agent. That's so in a closed round too, whose saved times and amounts are all that
-  a reply can tell of it. This covers the five GETs that src/privacy.stet lists, and not timing.
+  but the agent who stated it, even the ship's next agent. That's so in a closed round too, whose
+  saved times and amounts are all that a reply can tell of it. This covers the five GETs that
+  src/privacy.stet lists, and not timing.
 - The compiler checks the rest, for writes and later routes too. The table is private to
   src/state.stet and its part src/sealed.stet, which unseals a cost only for its owner, for closing
   and for a revision. Only the deadline's job and the center's route may close a round, and only the
@@ -191,9 +215,10 @@ It's proved that a revision isn't saved otherwise, but only tested that the chec
 - The times that an open round shows, the order of lists, a round's `revision`, and the replies to
   writes.
 - That the whole server keeps a cost secret. Two worlds differ only in one cost, and others try
-  every route: before closing, with an exchange to come in one of them, after it, and after
-  revisions.
-- That a round closes on time, through races and crashes, and that a revision is saved whole.
+  every route: before closing, with an exchange to come in one of them, after it, after revisions,
+  and after handovers.
+- That a round closes on time, through races and crashes, and that a revision or a handover is saved
+  whole.
 
-test/run.stet runs rounds of the largest size through the built server, leaves one of them to close
-itself, and takes 20 emergencies in each.
+test/run.stet runs rounds of the largest size through the built server, and leaves one of them to
+close itself. In each, it hands ships over and back, and takes 20 emergencies.
