@@ -37,7 +37,13 @@ fn retract(caller: SignedIn<Text>, request: Request, round_id: Str, ship_id: Str
   database.write(request, caller, (state, tx) => {
     access.require_agent(state, tx.user_id, round_id, ship_id)
     _ = state.open_round(round_id, tx.now)
-    state.remove_cost(round_id, ship_id, tx.user_id)
+
+    // A full disk shows whether this writes, so that mustn't depend on a former agent's cost.
+    if state.own_cost(caller, round_id, ship_id) is not none {
+      state.remove_cost(round_id, ship_id, tx.user_id)
+      tx.allow_when_full()
+    }
+
     http.empty(204)
   })
 }

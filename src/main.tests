@@ -823,6 +823,20 @@ test "no handover, and nothing that another agent does, changes the cost that An
   })
 }
 
+test "a full disk doesn't tell a new agent whether the former one stated a cost" {
+  (has_ann_stated, has_bo_stated) = (each(false, true), each(false, true))
+  with_server(() => {
+    port = open_port()
+    aurora = port.enter("Aurora", "ann", "10:00")
+    if has_ann_stated { _ = state_cost(port.ann, aurora, 100_00) }
+    _ = port.hand_over(aurora, "bo")
+    if has_bo_stated { _ = state_cost(port.bo, aurora, 900_00) }
+    scenarios.set_disk_fault(:full)
+    expect port.bo.delete("{aurora}/cost").status() == if has_bo_stated { 507 } else { 204 }
+    expect state_cost(port.bo, aurora, 500).status() == 507
+  })
+}
+
 test "a ship that two agents stated costs for can be withdrawn, or its round canceled" {
   is_canceled = each(false, true)
   with_server(() => {

@@ -33,13 +33,8 @@ pub fn State.put_cost(edit self, round_id: Str, ship_id: Str, owner: Str, cost: 
 pub fn State.remove_cost(edit self, round_id: Str, ship_id: Str, owner: Str) {
   claim @cost_stated_by(owner, round_id, ship_id) is none
 
-  var costs = @costs.get((round_id, ship_id)) else return
-  _ = costs.by_agent.swap_remove(owner)
-  if costs.by_agent.is_empty() {
-    @costs.remove((round_id, ship_id))
-  } else {
-    @costs.put((round_id, ship_id), costs)
-  }
+  // An empty row stays, or the kind of write would depend on whether others have stated costs.
+  _ = @costs.update((round_id, ship_id), costs => { _ = costs.by_agent.swap_remove(owner) })
 }
 
 pub fn State.remove_ship_costs(edit self, round_id: Str, ship_id: Str) {
