@@ -132,10 +132,10 @@ own:
 **Of the closing of every round in the store,** by its stored ships and costs, whichever route or
 job saved it (src/promises.stet):
 - Each ship gets just one passage.
-- By the cost that its own agent stated, no ship is worse off than under arrival order. None is
-  charged unless it goes earlier.
-- Arrival order puts emergencies first, the rest as they arrived and ties by id, and gives each ship
-  the first safe time that those ahead of it leave.
+- By the cost that its agent at closing stated, no ship is worse off than under arrival order. None
+  is charged unless it goes earlier.
+- Arrival order puts emergencies first and the rest as they arrived, with ties in order of id. It
+  gives each ship the first safe time that those ahead of it leave.
 - Each ship passes after it has arrived, inside the round and one of its tide windows, and at least
   the safe gap from every other ship. Between two rounds, that's the longer of their gaps.
 - An emergency, or a ship with no stated cost, keeps its arrival-order time, and neither pays nor is
@@ -147,52 +147,65 @@ job saved it (src/promises.stet):
   It adds one emergency or declares one ship, and changes no other ship's details, no cost, and
   nothing that closing or an earlier revision saved.
 - The emergency gets a time, and the baselines are those of steps 2 and 3. A ship is held over only
-  if step 3 leaves it no time. No cost has a say in any of that.
+  if step 3 leaves it no time. The revision looks at no cost for this, but it goes by the times that
+  earlier trades gave. So a ship that sold its time may be held over in place of the buyer.
 - No ship but the emergency goes earlier than before, or gets a time after being held over.
 - Arrivals, tides and gaps are respected as at closing, between rounds too.
 - By its stated cost, no ship is worse off than at its baseline. An emergency, or a ship with no
   stated cost, keeps its baseline, and neither pays nor is paid.
 - The revision's own charges and compensation add up to exactly zero.
 
-It's also proved that no route or job, however late it closes or revises a round, moves a ship from
-or to a minute that's over by the server's clock, or charges or pays one whose time has gone by
-(src/state.stet).
+**Of times that have gone by** (src/state.stet): however late a round is closed or revised, no ship
+is moved from or to a minute that's over by the server's clock, or is charged or paid for one. The
+minute that's under way isn't over, so a late closing can still move a ship that was due to enter
+seconds ago.
 
-These proofs start from an empty store, and show that each change keeps them true. They don't look
-back at rounds that an earlier release saved (NOTES.md), or say that a round ever closes.
+The proofs above cover what this release saves, starting from an empty store. They don't cover
+rounds that an earlier release saved (NOTES.md), or say that a round ever closes.
 
-**Of exchanges** (src/deal.stet): the search only proposes them. One is made if and only if it's
-safe, moves only ships that trade their time, uses no time that has gone by, and saves a cent. The
-ships that it moves are paid for their delay or charged for their gain, and get equal shares of the
-saving, to within a cent. The others get nothing from it.
+**Of each exchange that the search proposes** (src/deal.stet):
+- It's made if and only if it's safe, saves a cent, uses no time that has gone by, and moves no
+  emergency and no ship without a stated cost.
+- The ships that it moves are paid for their delay or charged for their gain, and get equal shares
+  of the saving, to within a cent. The others get nothing from it.
 
-**Of who may change what** (src/state.stet): no route lets anyone but the center change a ship or
-its emergency priority, or anyone but its agent state or change its cost. None does either from the
-deadline on, except for a revision's emergency. Only the center changes a ship's agent, and never
-after closing or the deadline. While a ship is in its round, a cost that an agent stated for it is
-changed or erased by nobody else, whoever the ship is handed to.
+That a round makes any exchange, and that its saved amounts are the sums of those shares, is only
+tested.
 
-**Of a handover** (src/ships_proofs.stet): saving a ship's own details under another agent changes
-no ship's details, place in line or time under arrival order. That the route saves just that, for
-the agent who was named, is only tested.
+**Of who may change what** (src/state.stet):
+- Only the center changes a ship, its emergency priority or its agent.
+- Only a ship's agent states its cost. While the ship is in its round, nobody else changes or erases
+  that cost, though it stops counting if the center hands the ship to someone else.
+- Once the round has closed or its deadline has come, nobody can change any of that, except that a
+  revision adds or declares its emergency.
+
+**Of a handover** (src/ships_proofs.stet): changing just a ship's agent changes no ship's details,
+place in line or time under arrival order. That the route changes just the agent, and to the one who
+was named, is only tested.
 
 **Of sealed costs:**
 - A cost is sealed without change, and is what its owner then reads. Closing and revisions read only
   the one that the ship's present agent stated.
-- Stating, changing or removing a cost makes no difference to any GET's reply or refusal, for anyone
-  but the agent who stated it, even the ship's next agent. That's so in a closed round too, whose
-  saved times and amounts are all that a reply can tell of it. This covers the five GETs that
-  src/privacy.stet lists, and not timing.
-- The compiler checks the rest, for writes and later routes too. The table is private to
-  src/state.stet and its part src/sealed.stet, which unseals a cost only for its owner, for closing
-  and for a revision. Only the deadline's job and the center's route may close a round, and only the
-  two emergency routes may revise one.
+- No GET tells anyone else anything of a cost, even whether one was stated, except through the times
+  and amounts of a closed round. That includes the center and the ship's next agent. It's proved of
+  the five GETs that src/privacy.stet lists.
+- A cost is unsealed only for its owner, for closing and for a revision (src/main.stet). Only the
+  deadline's job and the center's route close a round, and only the two emergency routes revise one.
 
-**Of replies** (src/ships.stet): a GET shows a ship only to the center and its agent, with its
-stored name, agent and details. After closing it has the latest stored times, the net amount and the
-history that the saved timetables give, and neither of those callers is refused it or finds it
-missing from their list. A revision only adds to a history (src/history.stet). A ship's times, tides
-and priority, and a round's times and gap, are converted from a request without change.
+That a write's reply or refusal gives no cost away is only tested, and nothing checks how long a
+reply takes.
+
+**A cost can still be learned in two ways.** In a small round, times and amounts can give it away:
+in the first example, Bo can work out Ann's cost from his own cost and his charge. And the data
+folder isn't encrypted, so whoever can read it can read every cost.
+
+**Of replies** (src/ships.stet and src/history.stet):
+- A GET shows a ship only to the center and its agent, with its stored name, agent and details.
+- After closing, both can always read it and find it in their lists, with its latest times, net
+  amount and history as they were saved. A revision only adds to a history.
+
+**Of requests:** a ship's times, tides and priority, and a round's times and gap, are converted for
+storing without change.
 
 All of this trusts the libraries that store rows, sign callers in and read and write JSON. The
 proofs of replies are about the functions that build them, and stop short of the handlers that call
