@@ -503,6 +503,42 @@ test "a ship that needs its tide keeps it, and one that doesn't goes round it" {
   })
 }
 
+test "making room goes first to the ship whose present tide ends soonest" {
+  tides = each(on_tides([("07:00", "08:00")]), on_tides([("07:00", "08:00"), ("18:00", "20:00")]))
+  with_server(() => {
+    port = open_morning_port()
+    _ = port.enter("Aurora", "ann", "03:00", on_tides([("06:00", "12:00")]))
+    borealis = port.enter("Borealis", "bo", "04:00", tides)
+    port.close()
+    expect port.outcome_seen_by(port.center) == ["Aurora 06:00 0", "Borealis 07:00 0"]
+    expect port.try_emergency("Mercy", "ann", "06:00").status() == 201
+    expect port.outcome_seen_by(port.center)
+      == ["Mercy 06:00 0", "Borealis 07:00 0", "Aurora 08:00 0"]
+    expect history_of(port.bo.get(borealis)) == ["0 07:00 07:00 0 0"]
+  })
+}
+
+test "making room favors a tide only if it ends before the round does" {
+  all_day = `,"tide_windows":[{"from":"2027-03-02T00:00:00Z","until":"2027-03-03T00:00:00Z"}]`
+  (tides, second, third) = each(
+    (all_day, "Aurora", "Borealis"),
+    (on_tides([("06:00", "20:00")]), "Aurora", "Borealis"),
+    (on_tides([("06:00", "19:59")]), "Borealis", "Aurora"),
+    (on_tides([("06:00", "19:00")]), "Borealis", "Aurora"),
+  )
+
+  with_server(() => {
+    port = open_morning_port()
+    _ = port.enter("Aurora", "ann", "03:00")
+    _ = port.enter("Borealis", "bo", "04:00", tides)
+    port.close()
+    expect port.outcome_seen_by(port.center) == ["Aurora 06:00 0", "Borealis 07:00 0"]
+    _ = port.try_emergency("Mercy", "ann", "06:00")
+    expect port.outcome_seen_by(port.center)
+      == ["Mercy 06:00 0", "{second} 07:00 0", "{third} 08:00 0"]
+  })
+}
+
 test "emergencies keep their times and amounts, and a ship with no tide left is held over" {
   with_server(() => {
     (port, aurora, borealis) = example_round()
