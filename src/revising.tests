@@ -2,7 +2,7 @@ import server/saved_state
 import ./closing
 import ./fleets { emergency, model_allows, on_time, ship, Sketch, Small, strait }
 import ./state { Entry, Round }
-import ./timetable { Ship }
+import ./timetable { Ship, Window }
 
 fn put_ship(edit state: State, id: Str, take each: Ship) {
   state.ships.put(("r", id), Entry { name: id, agent_id: "ann", agent_name: "ann", ship: each })
@@ -52,6 +52,57 @@ test "the odd cent of a revision's saving goes to the ship that arrived first" {
     == [(60, -500_00), (120, 500_00), (0, 0)]
 }
 
+// Whether each waiting ship could enter on some hour, beside those that are placed.
+fn could_all_pass(channel: Channel, placed: [(Ship, Int)], waiting: [Ship]) -> Bool {
+  next = waiting.first() else return true
+  for start in channel.from..channel.until by 60 {
+    if model_allows(channel, placed, next, start)
+        and could_all_pass(channel, placed + [(next, start)], waiting[1..]) {
+      return true
+    }
+  }
+
+  false
+}
+
+// This doesn't look at step 3's order. The ships arrive hourly, and each may have one tide.
+test "of ships that each take an hour, none is held over if any order fits them all" (
+  slacks: List<Small?>,
+  urgent_hour: Small,
+) {
+  hours = slacks.first_items(6)
+  ships = List.filled_by(hours.size, hour => {
+    slack = hours[hour] else return ship(60 * hour)
+    fleets.deep(60 * hour, [(60 * hour, 60 * hour + 50 + 10 * slack)])
+  })
+
+  channel = Channel { ..strait, until: 60 * (ships.size + 1) }
+  urgent = emergency(60 * (urgent_hour % (ships.size + 1)))
+  var state = closed_round(channel, ships.map(each => (each, none)))
+  put_ship(edit state, "e", urgent)
+  revise(edit state, "r", "e", on_time)
+  expect (latest(state).size == ships.size + 1)
+    == could_all_pass(channel, [(urgent, urgent.arrives)], ships)
+}
+
+test "a tide window that lasts the whole round changes nobody's time or amount" (
+  drawn: List<(Sketch, Small?, Bool)>,
+) {
+  var plain = List<(Ship, HourlyCost?)>(), widened = List<(Ship, HourlyCost?)>()
+  for (sketch, price, gets_window) in drawn.first_items(7) {
+    var each = sketch.ship()
+    cost: HourlyCost? = if price is some(small) { some(600 * small) } else { none }
+    plain.push((each, cost))
+    if gets_window and each.tides is none {
+      each.tides = [Window { from: strait.from, until: strait.until }]
+    }
+
+    widened.push((each, cost))
+  }
+
+  expect after_emergency(widened) == after_emergency(plain)
+}
+
 // The ticket's steps 1 to 4, by trying every minute. It's none if the emergency has no time.
 fn model_baselines(
   state: State,
@@ -61,22 +112,28 @@ fn model_baselines(
   now: Minute,
 ) -> Map<Text, Minute>? {
   var placed = List<(Ship, Int)>(), baselines = Map<Text, Minute>()
-  var tidal = List<(Text, Minute)>(), rest = List<(Text, Minute)>()
+  var waiting = List<(Minute, Text, Minute)>()
   for was in previous.sorted_by(each => each.start) {
     if was.ship_id == emergency_id { continue }
     other = stored_ship(state, was.ship_id)
     if was.start <= now or other.is_emergency {
       placed.push((other, was.start))
       baselines[was.ship_id] = was.start
-    } else if other.tides is none {
-      rest.push((was.ship_id, was.start))
     } else {
-      tidal.push((was.ship_id, was.start))
+      var end = was.start
+      while end < channel.until
+          and (other.tides is not some(tides)
+            or tides.any(tide => tide.from <= was.start and end < tide.until)) {
+        end += 1
+      }
+
+      waiting.push((end, was.ship_id, was.start))
     }
   }
 
   first: List<(Text, Minute)> = [(emergency_id, now)]
-  for (id, earliest) in first + tidal + rest {
+  rest = waiting.sorted_by(((end, _, _)) => end).map(((_, id, start)) => (id, start))
+  for (id, earliest) in first + rest {
     next = stored_ship(state, id)
     for start in earliest..channel.until {
       if model_allows(channel, placed, next, start) {
