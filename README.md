@@ -68,11 +68,13 @@ In a closed round, the center may enter a new emergency or declare a ship one. E
 *revision*, which is saved whole or not at all:
 1. Ships whose entry minute has begun, and earlier emergencies, keep their times.
 2. The emergency takes the first safe time that those leave, from the current minute on.
-3. The others make room: first those with tide windows, then the rest, each group in order of their
-   previous times. Each takes the first safe time left that isn't before its previous one. That is
-   its *baseline*.
+3. The others make room, in order of when the tide window that holds their previous time ends,
+   soonest first. The round's end counts instead for a ship with no windows, or whose window ends
+   after the round does. Ties go by previous time. Each takes the first safe time left that isn't
+   before its previous one. That is its *baseline*.
 4. A ship with no such time in the round is *held over*. It has no time from then on, unless it's
-   declared an emergency.
+   declared an emergency. **A ship can still be held over where another order would fit them all,**
+   as when one that had a later tide to fall back on takes the only time that it could use.
 5. The ships of step 3 that have a baseline and a stated cost trade as at closing, starting from
    their baselines. None may go before its previous time. New amounts are added to the old.
 

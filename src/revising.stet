@@ -7,7 +7,7 @@ import ./exchanges
 import ./minutes { Minute }
 import ./money { HourlyCost }
 import ./promises { is_fair, is_safe_timetable, ship_in }
-import ./revision_promises { fits, has_true_baselines, is_sound, keeps_times, place_of }
+import ./revision_promises { fits, has_true_baselines, is_sound, keeps_times, place_of, rank_of }
 import ./room { Slot, Turn }
 import ./state { max_revisions, Passage, passage_of, Revision, Round, State }
 import ./timetable { Channel, keeps_gap, may_enter }
@@ -31,7 +31,7 @@ pub fn revise(edit state: State, round_id: Str, emergency_id: Str, now: Minute) 
   }
 
   var round = state.rounds.get(round_id) else panic("only a stored round is revised")
-  turns = turns_in(state, round_id, round.latest(), emergency_id, now)
+  turns = turns_in(state, round_id, round.channel, round.latest(), emergency_id, now)
 
   // As at closing, odd cents go to the ships that were first in line.
   slots = room.make_room(round.channel, turns).sorted_by(slot => slot.turn.place_in_line())
@@ -69,6 +69,7 @@ pub fn revise(edit state: State, round_id: Str, emergency_id: Str, now: Minute) 
 fn turns_in(
   state: State,
   round_id: Str,
+  channel: Channel,
   previous: [Passage],
   emergency_id: Str,
   now: Minute,
@@ -77,7 +78,7 @@ fn turns_in(
     every i in 0..j { result[i].ship_id != result[j].ship_id }
   }
 
-  claim are_the_turns(state, round_id, previous, emergency_id, now, result)
+  claim are_the_turns(state, round_id, channel, previous, emergency_id, now, result)
 
   line = state.line(round_id)
   prove every j in 0..line.size {
@@ -87,7 +88,7 @@ fn turns_in(
   line.filter_map(((id, entry)) => {
     if id == emergency_id { return room.emergency_turn(id, entry.ship, now) }
     was = try passage_of(id, previous)
-    room.turn_from(was.start, id, entry.ship, now)
+    room.turn_from(channel, was.start, id, entry.ship, now)
   })
 }
 
@@ -101,7 +102,11 @@ fn trade(channel: Channel, now: Minute, slots: [Slot], costs: [HourlyCost?]) -> 
     channel,
     now,
     slots.map(slot => slot.turn.waiting_ship()),
-    List.filled_by(slots.size, i => if slots[i].turn.makes_room() { costs[i] } else { none }),
+    List.filled_by(slots.size, i => if slots[i].turn.group is :makes_room {
+      costs[i]
+    } else {
+      none
+    }),
     slots.map(slot => slot.baseline),
   )
 

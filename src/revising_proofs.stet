@@ -5,6 +5,7 @@ part of revising
 spec fn are_the_turns(
   state: State,
   round_id: Str,
+  channel: Channel,
   previous: [Passage],
   emergency_id: Str,
   now: Minute,
@@ -14,6 +15,8 @@ spec fn are_the_turns(
     state.ships.row((round_id, turn.ship_id))?.ship == some(turn.ship)
       and place_of(turn.ship_id, turn.ship, previous, emergency_id, now)
         == some((Int(turn.group) + 1, turn.earliest))
+      and rank_of(channel, turn.ship, (Int(turn.group) + 1, turn.earliest))
+        == (Int(turn.group) + 1, turn.due, turn.earliest)
   }
     and every ship_id: Text {
       if state.ships.row((round_id, ship_id)) is some(entry)
@@ -41,7 +44,7 @@ spec fn is_traded(
         and passage.start >= turn.earliest
         and may_enter(channel, turn.ship, passage.start)
         and is_fair(turn.ship, costs[i], passage)
-        and (turn.group is :tidal | :rest
+        and (turn.group is :makes_room
           or (passage.start == passage.baseline and passage.payment == 0))
         and every j in 0..i {
           keeps_gap(channel, turn.ship, passage.start, slots[j].turn.ship, passages[j].start)
@@ -61,7 +64,7 @@ proof fn revision_is_sound(
   slots: [Slot],
   costs: [HourlyCost?],
 ) {
-  require are_the_turns(state, round_id, previous, made.emergency_id, now, turns)
+  require are_the_turns(state, round_id, channel, previous, made.emergency_id, now, turns)
   require room.is_room_made(channel, turns, slots), is_traded(channel, slots, costs, made.passages)
   require every i, slot in slots { costs[i] == state.stated_cost(round_id, slot.turn.ship_id) }
   require any slot in slots { slot.turn.ship_id == made.emergency_id }

@@ -69,8 +69,8 @@ pub spec fn keeps_times(
 }
 
 // The ship's group, and the earliest time that it may have. Ships get their baselines in this
-// order: 1 for those that have entered and earlier emergencies, 2 for this emergency, 3 for ships
-// with tide windows, and 4 for the rest. One that was held over has no place.
+// order: 1 for those that have entered and earlier emergencies, 2 for this emergency, and 3 for
+// those that make room. One that was held over has no place.
 pub spec fn place_of(
   ship_id: Str,
   ship: Ship,
@@ -81,7 +81,21 @@ pub spec fn place_of(
   if ship_id == emergency_id { return (2, now) }
   was = previous.first_where(passage => passage.ship_id == ship_id) else return none
   if was.start <= now or ship.is_emergency { return (1, was.start) }
-  if ship.tides is none { (4, was.start) } else { (3, was.start) }
+  (3, was.start)
+}
+
+// Those that make room go by the end of the window that holds their previous time, or of the round
+// if that's sooner, and then by that time.
+pub spec fn rank_of(channel: Channel, ship: Ship, place: (Int, Minute)) -> (Int, Minute, Minute) {
+  (group, earliest) = place
+  if group < 3 { return (group, earliest, earliest) }
+  if ship.tides is some(tides)
+      and tides.first_where(tide => tide.from <= earliest < tide.until) is some(holding)
+      and holding.until < channel.until {
+    (group, holding.until, earliest)
+  } else {
+    (group, channel.until, earliest)
+  }
 }
 
 // Each ship's baseline is the first safe time that the baselines ahead of it leave, and it's only
@@ -121,7 +135,7 @@ pub spec fn fits(
     if passage.ship_id != ship_id
         and ship_in(state, round_id, passage) is some(other)
         and place_of(passage.ship_id, other, previous, made.emergency_id, now) is some(ahead)
-        and ahead <= place {
+        and rank_of(channel, other, ahead) <= rank_of(channel, ship, place) {
       keeps_gap(channel, ship, time, other, passage.baseline)
     }
   }

@@ -4,31 +4,41 @@ import ./minutes { Minute }
 import ./timetable { Channel, first_free, keeps_gap, may_enter, Ship }
 
 // The order in which a revision gives out times.
-pub type Group = stays | emergency | tidal | rest
+pub type Group = stays | emergency | makes_room
 
-// A ship that needs a time, and can't have one before `earliest`.
-pub data Turn { ship_id: Text, ship: Ship, group: Group, earliest: Minute }
+// A ship that needs a time, and can't have one before `earliest`. Within a group, the ship that's
+// `due` soonest goes first.
+pub data Turn { ship_id: Text, ship: Ship, group: Group, due: Minute, earliest: Minute }
 
 pub fn emergency_turn(ship_id: Str, ship: Ship, now: Minute) -> Turn {
-  Turn { ship_id, ship, group: :emergency, earliest: now }
+  Turn { ship_id, ship, group: :emergency, due: now, earliest: now }
 }
 
 // The turn of any other ship that has a time.
-pub fn turn_from(previous: Minute, ship_id: Str, ship: Ship, now: Minute) -> Turn {
-  group: Group = if previous <= now or ship.is_emergency {
-    :stays
-  } else if ship.tides is not none {
-    :tidal
-  } else {
-    :rest
+pub fn turn_from(
+  channel: Channel,
+  previous: Minute,
+  ship_id: Str,
+  ship: Ship,
+  now: Minute,
+) -> Turn {
+  if previous <= now or ship.is_emergency {
+    return Turn { ship_id, ship, group: :stays, due: previous, earliest: previous }
   }
 
-  Turn { ship_id, ship, group, earliest: previous }
+  due = end_of_tide(channel, ship, previous)
+  Turn { ship_id, ship, group: :makes_room, due, earliest: previous }
 }
 
-pub fn Turn.rank(self) -> (Int, Minute) { (Int(@group), @earliest) }
+// When the tide window that holds the ship's time ends, or the round if that's sooner.
+fn end_of_tide(channel: Channel, ship: Ship, start: Minute) -> Minute {
+  tides = ship.tides else return channel.until
+  holding = tides.first_where(tide => tide.from <= start < tide.until)
+    else panic("a saved timetable is safe")
+  min(holding.until, channel.until)
+}
 
-pub fn Turn.makes_room(self) -> Bool { @group is :tidal | :rest }
+pub fn Turn.rank(self) -> (Int, Minute, Minute) { (Int(@group), @due, @earliest) }
 
 // Sort by this to put the ships that make room back in arrival order.
 pub fn Turn.place_in_line(self) -> (Minute, Text) { (@ship.arrives, @ship_id) }

@@ -2,7 +2,7 @@ import ./fleets { deep, emergency, on_time, ship, strait }
 
 // Each ship that gets a slot, as in "a 60", in order of time. The emergency is "!".
 fn baselines(now: Minute, urgent: Ship, booked: [(Str, Ship, Minute)]) -> List<Text> {
-  var turns = booked.map(((id, each, previous)) => turn_from(previous, id, each, now))
+  var turns = booked.map(((id, each, previous)) => turn_from(strait, previous, id, each, now))
   turns.push(emergency_turn("!", urgent, now))
   slots = make_room(strait, turns).sorted_by(slot => slot.baseline)
   slots.map(slot => "{slot.turn.ship_id} {slot.baseline}")
@@ -15,9 +15,22 @@ test "ships make room in order of their previous times, and not of arrival" {
     == ["! 0", "b 60", "a 120"]
 }
 
-test "a ship with tide windows makes room before one without" {
+test "a ship whose tide ends before the round makes room before one with no tides" {
   expect baselines(on_time, emergency(0), [("a", ship(0), 0), ("b", deep(0, [(60, 120)]), 60)])
     == ["! 0", "b 60", "a 120"]
+}
+
+test "the window that counts is the one that holds a ship's previous time" {
+  twice = deep(0, [(-200, -100), (0, 500)])
+  expect baselines(on_time, emergency(0), [("a", twice, 0), ("b", deep(0, [(0, 400)]), 60)])
+    == ["! 0", "b 60", "a 120"]
+}
+
+// "a" could have waited for its second tide.
+test "a ship can still be held over where another order would fit them all" {
+  twice = deep(0, [(0, 110), (600, 700)])
+  expect baselines(on_time, emergency(0), [("a", twice, 0), ("b", deep(0, [(60, 120)]), 60)])
+    == ["! 0", "a 60"]
 }
 
 test "no ship moves up into time that's free" {
