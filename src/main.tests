@@ -550,7 +550,7 @@ test "emergencies keep their times and amounts, and a ship with no tide left is 
       == ["Mercy 06:00 0", "Aurora 07:00 50000", "Borealis 08:00 -50000"]
     expect conflict_in(port.declare(aurora)) == "not_waiting" and port.revision() == 2
 
-    _ = port.try_emergency("Nadir", "bo", "05:00")
+    _ = port.allowing_hold_overs().try_emergency("Nadir", "bo", "05:00")
     expect port.outcome_seen_by(port.center)
       == ["Mercy 06:00 0", "Aurora 07:00 50000", "Nadir 08:00 0", "Borealis null -50000"]
     held = port.bo.get(borealis)
@@ -596,7 +596,7 @@ test "a declared ship goes first, and only those that it passes are moved" {
 
 test "held-over ships are listed as they were entered, and only an emergency gets a time again" {
   with_server(() => {
-    port = open_morning_port()
+    port = open_morning_port().allowing_hold_overs()
     deep = port.enter("Deep", "ann", "04:00", on_tides([("07:00", "08:00")]))
     _ = port.enter("Deeper", "bo", "03:00", on_tides([("06:00", "07:00")]))
     late = port.enter("Late", "bo", "19:00")
@@ -613,6 +613,63 @@ test "held-over ships are listed as they were entered, and only an emergency get
       == ["0 19:00 19:00 0 0", "2 null null 0 0", "3 19:00 19:00 0 0"]
     expect port.ann.get(last).json_at("passage.enters_at") == "null"
     expect history_of(port.ann.get(deep)) == ["0 07:00 07:00 0 0", "1 null null 0 0"]
+  })
+}
+
+// Closing gives Borealis 06:00 for $500, and Aurora 07:00. Neither needs a tide.
+fn traded_round() -> Port {
+  port = open_morning_port()
+  _ = state_cost(port.ann, port.enter("Aurora", "ann", "03:00"), 100_00)
+  _ = state_cost(port.bo, port.enter("Borealis", "bo", "04:00"), 900_00)
+  port.close()
+  expect port.outcome_seen_by(port.center) == ["Borealis 06:00 -50000", "Aurora 07:00 50000"]
+  port
+}
+
+fn would_hold_over(reply: Reply) -> Text {
+  expect conflict_in(reply) == "would_hold_over"
+  reply.text_at("ship")
+}
+
+test "a mistyped emergency holds nobody over, and the right one is then taken" {
+  with_server(() => {
+    port = traded_round()
+    listed = port.center.get("{port.round}/ships").body
+    for asked in [port, port.with_query("may_hold_over=false")] {
+      expect would_hold_over(asked.try_emergency("Mercy", "ann", "06:00", minutes: 800))
+        == "Borealis"
+    }
+
+    expect port.center.get("{port.round}/ships").body == listed and port.revision() == 0
+    expect port.try_emergency("Mercy", "ann", "06:00", minutes: 80).status() == 201
+    expect port.outcome_seen_by(port.center)
+      == ["Mercy 06:00 0", "Borealis 07:30 -50000", "Aurora 08:30 50000"]
+  })
+}
+
+test "the center may allow hold-overs, and ships already held over need no leave again" {
+  with_server(() => {
+    port = traded_round()
+    mercy = port.allowing_hold_overs().try_emergency("Mercy", "ann", "06:00", minutes: 800)
+    expect mercy.status() == 201
+    expect port.try_emergency("Nadir", "ann", "06:00", minutes: 20).status() == 201
+    expect port.outcome_seen_by(port.center)
+      == ["Mercy 06:00 0", "Nadir 19:30 0", "Aurora null 50000", "Borealis null -50000"]
+  })
+}
+
+test "a declared emergency holds nobody over unless that's allowed" {
+  with_server(() => {
+    port = open_morning_port()
+    _ = port.enter("Aurora", "ann", "03:00", on_tides([("06:00", "07:00")]))
+    borealis = port.enter("Borealis", "bo", "04:00")
+    port.close()
+    expect would_hold_over(port.declare(borealis)) == "Aurora"
+    expect port.bo.get(borealis).json_at("is_emergency") == "false"
+    expect port.outcome_seen_by(port.center) == ["Aurora 06:00 0", "Borealis 07:00 0"]
+
+    expect port.allowing_hold_overs().declare(borealis).status() == 200
+    expect port.outcome_seen_by(port.center) == ["Borealis 06:00 0", "Aurora null 0"]
   })
 }
 

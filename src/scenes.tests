@@ -30,15 +30,16 @@ pub fn open_round(center: TestClient) -> Reply {
   center.post("/rounds", new_round(at("11:00"), at("12:00"), at("23:00")))
 }
 
-// A ship that takes 50 minutes to pass. `more` is further members of the body, each after a comma.
-pub fn new_ship(name: Str, agent: Str, arrives: Str, more: Str = "") -> Text {
+// `more` is further members of the body, each after a comma.
+pub fn new_ship(name: Str, agent: Str, arrives: Str, more: Str = "", minutes: Int = 50) -> Text {
   `{"name":"`
     + name
     + `","agent":"`
     + agent
     + `","arrives_at":"`
     + at(arrives)
-    + `","passage_minutes":50`
+    + `","passage_minutes":`
+    + "{minutes}"
     + more
     + "}"
 }
@@ -54,13 +55,14 @@ pub fn on_tides(tides: [(Str, Str)]) -> Text {
 
 const first_day = "2027-03-01"
 
-// A round, its path and day, and two agents.
+// A round, its path and day, and two agents. The emergency routes are sent the `query`.
 pub data Port {
   center: TestClient,
   ann: TestClient,
   bo: TestClient,
   round: Text,
   day: Text = first_day,
+  query: Text = "",
 }
 
 pub fn open_port() -> Port {
@@ -89,16 +91,27 @@ pub fn Port.try_enter(self, name: Str, agent: Str, arrives: Str, more: Str = "")
   @center.post("{@round}/ships", new_ship(name, agent, arrives, more).replace(first_day, @day))
 }
 
-pub fn Port.try_emergency(self, name: Str, agent: Str, arrives: Str, more: Str = "") -> Reply {
-  body = new_ship(name, agent, arrives, more).replace(first_day, @day)
-  @center.post("{@round}/emergencies", body)
+pub fn Port.with_query(self, query: Str) -> Port { Port { ..self, query: "?{query}" } }
+
+pub fn Port.allowing_hold_overs(self) -> Port { @with_query("may_hold_over=true") }
+
+pub fn Port.try_emergency(
+  self,
+  name: Str,
+  agent: Str,
+  arrives: Str,
+  more: Str = "",
+  minutes: Int = 50,
+) -> Reply {
+  body = new_ship(name, agent, arrives, more, minutes).replace(first_day, @day)
+  @center.post("{@round}/emergencies{@query}", body)
 }
 
 pub fn Port.hand_over(self, ship: Str, agent: Str) -> Reply {
   @center.patch(ship, json.object().put("agent", agent).finish())
 }
 
-pub fn Port.declare(self, ship: Str) -> Reply { @center.post("{ship}/emergency", "") }
+pub fn Port.declare(self, ship: Str) -> Reply { @center.post("{ship}/emergency{@query}", "") }
 
 // Returns the new ship's path.
 pub fn Port.enter(self, name: Str, agent: Str, arrives: Str, more: Str = "") -> Text {
