@@ -35,6 +35,9 @@ fn NewEmergency.details(self) -> Details {
   }
 }
 
+// Nothing undoes a hold-over, so the center has to ask for one.
+data Leave is http.Query { may_hold_over: Bool = false }
+
 fn closed_round(state: State, round_id: Str) -> Round {
   round = error.found(state.rounds.get(round_id))
   if not round.is_closed() {
@@ -44,19 +47,35 @@ fn closed_round(state: State, round_id: Str) -> Round {
   round
 }
 
-fn enter(center: Staff<Text>, request: Request, round_id: Str, new: NewEmergency) -> Response {
+fn enter(
+  center: Staff<Text>,
+  request: Request,
+  round_id: Str,
+  leave: Leave,
+  new: NewEmergency,
+) -> Response {
+  claim before revising.revise(may_hold_over: allowed) { allowed == leave.may_hold_over }
+
   database.write(request, center, (state, tx) => {
     _ = closed_round(state, round_id)
     entry = ships.new_entry(tx, new.agent, new.details())
     ship_id = tx.new_id()
     state.ships.insert((round_id, ship_id), entry)
     ships.require_own_name(state, round_id, ship_id, new.name)
-    revising.revise(edit state, round_id, ship_id, minutes.current(tx.now))
+    revising.revise(edit state, round_id, ship_id, minutes.current(tx.now), leave.may_hold_over)
     Created(ships.confirm(state, round_id, ship_id)).respond()
   })
 }
 
-fn declare(center: Staff<Text>, request: Request, round_id: Str, ship_id: Str) -> Response {
+fn declare(
+  center: Staff<Text>,
+  request: Request,
+  round_id: Str,
+  ship_id: Str,
+  leave: Leave,
+) -> Response {
+  claim before revising.revise(may_hold_over: allowed) { allowed == leave.may_hold_over }
+
   database.write(request, center, (state, tx) => {
     (round, now) = (closed_round(state, round_id), minutes.current(tx.now))
     var entry = error.found(state.ships.get((round_id, ship_id)))
@@ -67,7 +86,7 @@ fn declare(center: Staff<Text>, request: Request, round_id: Str, ship_id: Str) -
 
     entry.ship.is_emergency = true
     state.ships.put((round_id, ship_id), entry)
-    revising.revise(edit state, round_id, ship_id, now)
+    revising.revise(edit state, round_id, ship_id, now, leave.may_hold_over)
     http.json_of(200, ships.confirm(state, round_id, ship_id))
   })
 }

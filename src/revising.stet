@@ -13,7 +13,22 @@ import ./state { max_revisions, Passage, passage_of, Revision, Round, State }
 import ./timetable { Channel, keeps_gap, may_enter }
 
 // The emergency has just been put in the round, or declared one. A refusal here undoes that.
-pub fn revise(edit state: State, round_id: Str, emergency_id: Str, now: Minute) {
+pub fn revise(
+  edit state: State,
+  round_id: Str,
+  emergency_id: Str,
+  now: Minute,
+  may_hold_over: Bool,
+) {
+  // Unless hold-overs are allowed, each ship that had a time still has one.
+  claim if succeeds and not may_hold_over {
+    (old state).rounds.row(round_id) is some(was)
+      and state.rounds.row(round_id) is some(round)
+      and every had in was.latest() {
+        any passage in round.latest() { passage.ship_id == had.ship_id }
+      }
+  }
+
   // The revision is all that's saved of the costs that this reads.
   claim state.rounds.differs_only_at(old state.rounds, round_id)
     and identical(state.ships, old state.ships)

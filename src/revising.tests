@@ -34,7 +34,7 @@ fn closed_round(channel: Channel, ships: [(Ship, HourlyCost?)]) -> State {
 fn after_emergency(ships: [(Ship, HourlyCost?)]) -> List<(Minute, Int)> {
   var state = closed_round(strait, ships)
   put_ship(edit state, "e", emergency(0))
-  revise(edit state, "r", "e", on_time)
+  revise(edit state, "r", "e", on_time, may_hold_over: true)
   latest(state).sorted_by(each => each.ship_id[..]).map(each => (each.start, each.payment))
 }
 
@@ -80,7 +80,7 @@ test "of ships that each take an hour, none is held over if any order fits them 
   urgent = emergency(60 * (urgent_hour % (ships.size + 1)))
   var state = closed_round(channel, ships.map(each => (each, none)))
   put_ship(edit state, "e", urgent)
-  revise(edit state, "r", "e", on_time)
+  revise(edit state, "r", "e", on_time, may_hold_over: true)
   expect (latest(state).size == ships.size + 1)
     == could_all_pass(channel, [(urgent, urgent.arrives)], ships)
 }
@@ -165,7 +165,18 @@ fn check_trades(state: State, channel: Channel, previous: [Passage], costs: Map<
   expect latest(state).sum(passage => passage.payment) == 0
 }
 
-// An emergency is a new ship, or the number of one to declare. It comes after a wait.
+// Revises the round, or returns the refusal's code and the ship that it names.
+fn refusal_of(edit state: State, id: Str, now: Minute, may_hold_over: Bool) -> (Text, Text)? {
+  revise(edit state, "r", id, now, may_hold_over) catch e {
+    (_, values) = e.sentence() else panic("the refusal names a ship")
+    return (e.client_code(), values[0].1)
+  }
+
+  none
+}
+
+// An emergency is a new ship, or the number of one to declare. It comes after a wait, and is
+// first tried without leave to hold ships over.
 test "revisions match a model that tries every minute" (
   drawn: List<(Sketch, Small)>,
   emergencies: List<(Small, Sketch, Small?)>,
@@ -194,10 +205,19 @@ test "revisions match a model that tries every minute" (
     put_ship(edit state, id, Ship { ..urgent, is_emergency: true })
 
     expected = model_baselines(state, channel, previous, id, now)
-    revise(edit state, "r", id, now) catch e {
-      expect expected is none and e.client_code() == "no_passage"
+    var careful = copy state
+    refusal = refusal_of(edit careful, id, now, may_hold_over: false)
+    if refusal_of(edit state, id, now, may_hold_over: true) is some(other) {
+      expect expected is none and other == ("no_passage", id) and refusal == some(other)
       state = before
       continue
+    }
+
+    stranded = previous.filter(was => expected?.has(was.ship_id) != true)
+    if stranded.min_by(was => was.start) is some(first) {
+      expect refusal == some(("would_hold_over", first.ship_id))
+    } else {
+      expect refusal is none and latest(careful) == latest(state)
     }
 
     expect expected == Map.of(latest(state), passage => (passage.ship_id, passage.baseline))
