@@ -23,6 +23,7 @@
 8. A ship has exactly one agent at a time, and only the center changes who that is, never after
    closing.
 9. A change of agent alone changes no ship's details, and no ship's time under arrival order.
+10. No ship is held over unless the center's request allowed it.
 
 ## Other rules
 ### Times
@@ -82,7 +83,8 @@
 - Declaring a ship an emergency adds nothing to its history if its time stays the same.
 - A round whose deadline has passed gets `not_closed` until it has really closed.
 - If several refusals apply, the first of these is given: `not_closed`, a bad agent or tide windows,
-  `duplicate_ship` or `not_waiting`, `no_passage`, `too_many_revisions`.
+  `duplicate_ship` or `not_waiting`, `no_passage`, `too_many_revisions`, `would_hold_over`.
+- A `may_hold_over` that isn't exactly `true` or `false`, or is sent twice, gets 400.
 
 ### Accounts and limits
 - Anyone may join as an agent, so the center has to learn an agent's account name from them. A name

@@ -78,6 +78,10 @@ In a closed round, the center may enter a new emergency or declare a ship one. E
 5. The ships of step 3 that have a baseline and a stated cost trade as at closing, starting from
    their baselines. None may go before its previous time. New amounts are added to the old.
 
+**An accepted emergency can't be undone or amended.** So a revision that would hold a ship over gets
+409 `would_hold_over` and changes nothing, unless the request's query has `may_hold_over=true`. Check
+the emergency's details before you send that. A mistake that only delays ships is accepted at once.
+
 To go on with the example:
 
     call $center POST $round/emergencies '{"name":"Mercy", "agent":"ann",
@@ -102,8 +106,8 @@ Mercy takes 06:00. Borealis is back at 07:00, and still owes the $500:
 | `POST /rounds/:r/close` | center | Closes it now. Otherwise it closes itself at `closes_at` |
 | `POST /rounds/:r/ships` | center | `name`, `agent`, `arrives_at`, `passage_minutes`, and optionally `tide_windows` and `is_emergency` |
 | `PATCH`, `DELETE /rounds/:r/ships/:s` | center | Amends any of an entry's fields, including `agent`, or withdraws the ship |
-| `POST /rounds/:r/emergencies` | center | Enters an emergency in a closed round, with any entry's fields but `is_emergency` |
-| `POST /rounds/:r/ships/:s/emergency` | center | Declares a ship of a closed round an emergency |
+| `POST /rounds/:r/emergencies` | center | Enters an emergency in a closed round, with any entry's fields but `is_emergency`. The query may have `may_hold_over` |
+| `POST /rounds/:r/ships/:s/emergency` | center | Declares a ship of a closed round an emergency. The query may have `may_hold_over` |
 | `GET /rounds/:r/ships`, `/rounds/:r/ships/:s` | center, or the ship's agent | Adds `arrival_order_enters_at`, `history`, and after closing a `passage` with `enters_at`, `leaves_at`, `charge_cents` and `compensation_cents` |
 | `PUT`, `GET`, `DELETE /rounds/:r/ships/:s/cost` | the ship's agent | `cents_per_hour` |
 | `GET /healthz` | anyone | Whether the server is ready |
@@ -128,6 +132,7 @@ own:
 | `no_passage` | The `ship` that it names would be left without a time. In a revision, that's the emergency |
 | `not_waiting` | The declared ship is already an emergency, or its entry minute has begun |
 | `too_many_revisions` | The round has had 20 |
+| `would_hold_over` | The revision would hold ships over, and `may_hold_over` isn't `true`. Of those, `ship` names the one whose previous time is earliest. Ships already held over don't count |
 
 ## What's proved
 
@@ -156,6 +161,11 @@ job saved it (src/promises.stet):
 - By its stated cost, no ship is worse off than at its baseline. An emergency, or a ship with no
   stated cost, keeps its baseline, and neither pays nor is paid.
 - The revision's own charges and compensation add up to exactly zero.
+
+**Of hold-overs** (src/revising.stet and src/emergencies.stet): on both emergency routes, each ship
+that had a time still has one afterward, unless the request's `may_hold_over` was `true`. That
+`would_hold_over` is only given where a ship would be held over, which ship it names, and that `true`
+changes nothing else, are only tested.
 
 **Of times that have gone by** (src/state.stet): however late a round is closed or revised, no ship
 is moved from or to a minute that's over by the server's clock, or is charged or paid for one. The

@@ -35,8 +35,13 @@ fn NewEmergency.details(self) -> Details {
   }
 }
 
-// Nothing undoes a hold-over, so the center has to ask for one.
-data Leave is http.Query { may_hold_over: Bool = false }
+// A query's Bool would also take such words as "1" and "on".
+type TrueOrFalse = Text where it == "true" or it == "false", "must be true or false"
+
+// Nothing undoes a hold-over, so the center has to allow it.
+data Leave is http.Query { may_hold_over: TrueOrFalse = "false" }
+
+fn Leave.is_given(self) -> Bool { @may_hold_over == "true" }
 
 fn closed_round(state: State, round_id: Str) -> Round {
   round = error.found(state.rounds.get(round_id))
@@ -54,7 +59,9 @@ fn enter(
   leave: Leave,
   new: NewEmergency,
 ) -> Response {
-  claim before revising.revise(may_hold_over: allowed) { allowed == leave.may_hold_over }
+  claim before revising.revise(may_hold_over: allowed) {
+    allowed == (leave.may_hold_over == "true")
+  }
 
   database.write(request, center, (state, tx) => {
     _ = closed_round(state, round_id)
@@ -62,7 +69,7 @@ fn enter(
     ship_id = tx.new_id()
     state.ships.insert((round_id, ship_id), entry)
     ships.require_own_name(state, round_id, ship_id, new.name)
-    revising.revise(edit state, round_id, ship_id, minutes.current(tx.now), leave.may_hold_over)
+    revising.revise(edit state, round_id, ship_id, minutes.current(tx.now), leave.is_given())
     Created(ships.confirm(state, round_id, ship_id)).respond()
   })
 }
@@ -74,7 +81,9 @@ fn declare(
   ship_id: Str,
   leave: Leave,
 ) -> Response {
-  claim before revising.revise(may_hold_over: allowed) { allowed == leave.may_hold_over }
+  claim before revising.revise(may_hold_over: allowed) {
+    allowed == (leave.may_hold_over == "true")
+  }
 
   database.write(request, center, (state, tx) => {
     (round, now) = (closed_round(state, round_id), minutes.current(tx.now))
@@ -86,7 +95,7 @@ fn declare(
 
     entry.ship.is_emergency = true
     state.ships.put((round_id, ship_id), entry)
-    revising.revise(edit state, round_id, ship_id, now, leave.may_hold_over)
+    revising.revise(edit state, round_id, ship_id, now, leave.is_given())
     http.json_of(200, ships.confirm(state, round_id, ship_id))
   })
 }

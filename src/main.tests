@@ -673,6 +673,48 @@ test "a declared emergency holds nobody over unless that's allowed" {
   })
 }
 
+test "may_hold_over is true or false, and nothing else allows a hold-over" {
+  with_server(() => {
+    port = traded_round()
+    for rest in ["", "=", "=1", "=on", "=TRUE", "=false&may_hold_over=true"] {
+      asked = port.with_query("may_hold_over{rest}")
+      expect asked.try_emergency("Mercy", "ann", "06:00", minutes: 800).status() == 400
+    }
+
+    expect port.revision() == 0
+  })
+}
+
+test "every other refusal comes before would_hold_over, with or without leave" {
+  query = each("may_hold_over=false", "may_hold_over=true")
+  with_server(() => {
+    port = traded_round().with_query(query)
+    expect port.try_emergency("Mercy", "nobody", "06:00", minutes: 800).status() == 400
+    expect conflict_in(port.try_emergency("Aurora", "ann", "06:00", minutes: 800))
+      == "duplicate_ship"
+    expect conflict_in(port.try_emergency("Mercy", "ann", "06:00", minutes: 831)) == "no_passage"
+    for number in 1..=20 {
+      expect port.try_emergency("Tug {number}", "ann", "16:00", minutes: 1).status() == 201
+    }
+
+    expect conflict_in(port.try_emergency("Mercy", "ann", "06:00", minutes: 590))
+      == "too_many_revisions"
+  })
+}
+
+// There's room for one of them, so whichever comes second would hold a ship over.
+test "of two emergencies at once, the one that would hold a ship over is refused" {
+  with_server(() => {
+    port = traded_round()
+    replies = simulate(only: [], () => {
+      tasks.map_index(2, i => port.try_emergency("Tug {i}", "ann", "06:00", minutes: 380))
+    })
+
+    expect replies.map(reply => reply.status()).sorted() == [201, 409]
+    expect port.outcome_seen_by(port.center)[1..] == ["Borealis 12:30 -50000", "Aurora 13:30 50000"]
+  })
+}
+
 test "a round takes 20 revisions" {
   with_server(() => {
     (port, aurora, _) = example_round()

@@ -51,16 +51,24 @@ pub fn revise(
   // As at closing, odd cents go to the ships that were first in line.
   slots = room.make_room(round.channel, turns).sorted_by(slot => slot.turn.place_in_line())
   if not slots.any(slot => slot.turn.ship_id == emergency_id) {
-    entry = state.ships.get((round_id, emergency_id)) else panic("the emergency has been put")
     fail error.with_sentence(
       error.conflict(code: "no_passage"),
       "the emergency has no passage left inside its tide windows and the round",
-      [("ship", entry.name)],
+      [("ship", name_of(state, round_id, emergency_id))],
     )
   }
 
   if round.revisions.size >= max_revisions {
     fail error.conflict("the round can't be revised again", code: "too_many_revisions")
+  }
+
+  held_over = round.latest().filter(was => not slots.any(slot => slot.turn.ship_id == was.ship_id))
+  if not may_hold_over and held_over.min_by(was => was.start) is some(first) {
+    fail error.with_sentence(
+      error.conflict(code: "would_hold_over"),
+      "that would hold a ship over, which needs may_hold_over=true and can't be undone",
+      [("ship", name_of(state, round_id, first.ship_id))],
+    )
   }
 
   costs = state.unseal(round_id, slots.map(slot => slot.turn.ship_id))
@@ -78,6 +86,11 @@ pub fn revise(
   )
   round.revisions.push(made)
   state.rounds.put(round_id, round)
+}
+
+fn name_of(state: State, round_id: Str, ship_id: Str) -> Text {
+  entry = state.ships.get((round_id, ship_id)) else panic("a revision's ships are stored")
+  entry.name
 }
 
 // A turn for the emergency, and for each other ship that has a time.
