@@ -368,6 +368,52 @@ test "a round that closes just as it begins still trades its first time" {
   })
 }
 
+// Under arrival order Aurora has 06:00, and each later ship costs more than the one ahead.
+fn rising_round(closes_at: Str) -> Port {
+  port = open_morning_port(closes_at)
+  _ = state_cost(port.ann, port.enter("Aurora", "ann", "03:00"), 100_00)
+  _ = state_cost(port.bo, port.enter("Borealis", "bo", "04:00"), 900_00)
+  _ = state_cost(port.bo, port.enter("Cygnus", "bo", "05:00"), 1_900_00)
+  port
+}
+
+const after_aurora_entered: List<Text> = [
+  "Aurora 06:00 0",
+  "Cygnus 07:00 -140000",
+  "Borealis 08:00 140000",
+]
+
+test "a late closing doesn't sell the time of a ship that entered seconds ago" {
+  with_server(() => {
+    port = rising_round(closes_at: "05:30:00")
+    port.wait_until("05:00:00")
+    kill()
+    port.wait_until("06:00:50")
+    start([])
+    wait(1s)
+    expect port.outcome_seen_by(port.center) == after_aurora_entered
+  })
+}
+
+test "a closing that's on time doesn't sell a minute that begins at the deadline" {
+  with_server(() => {
+    port = rising_round(closes_at: "06:00:00")
+    port.wait_until("05:59:00")
+    wait(61s)
+    expect port.outcome_seen_by(port.center) == after_aurora_entered
+  })
+}
+
+test "a closing a second before the round begins trades its first time" {
+  with_server(() => {
+    port = rising_round(closes_at: "05:59:59")
+    port.wait_until("05:59:00")
+    wait(61s)
+    expect port.outcome_seen_by(port.center)
+      == ["Cygnus 06:00 -240000", "Borealis 07:00 90000", "Aurora 08:00 150000"]
+  })
+}
+
 // With `only: []` there are no faults, and just the order of the server's tasks changes.
 test "a cost that races with closing counts if and only if it was accepted" {
   with_server(() => {

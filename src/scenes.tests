@@ -1,7 +1,8 @@
 // Helpers for the tests that run the real server on a simulated network, disk and clock. A scene
 // starts on 2027-03-01, just after 09:00 UTC.
 import json
-import server/scenarios { Reply, TestClient, anonymous, as_user }
+import time
+import server/scenarios { Reply, TestClient, anonymous, as_user, wait }
 
 pub const center_settings: List<Text> = ["CENTER_NAME=center", "CENTER_PASSWORD=center password"]
 
@@ -76,11 +77,17 @@ pub fn open_port() -> Port {
 }
 
 // Its round runs from 06:00 to 20:00 on the next day, with gaps of 10 minutes.
-pub fn open_morning_port() -> Port {
+pub fn open_morning_port(closes_at: Str = "05:00:00") -> Port {
   (center, day) = (log_in("center"), "2027-03-02")
-  terms = new_round(at("05:00"), at("06:00"), at("20:00")).replace(first_day, day)
+  terms = new_round("{day}T{closes_at}Z", at("06:00"), at("20:00")).replace(first_day, day)
   round = "/rounds/{center.post("/rounds", terms).text_at("id")}"
   Port { center, ann: sign_up("ann"), bo: sign_up("bo"), round, day }
+}
+
+// Waits for a time on the round's day, such as "06:00:50".
+pub fn Port.wait_until(self, clock: Str) {
+  moment = time.parse("{@day}T{clock}Z") else panic("that isn't a time")
+  wait(moment - Clock.now())
 }
 
 pub fn Port.close(self) { expect @center.post("{@round}/close", "").status() == 200 }
