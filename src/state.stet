@@ -288,6 +288,20 @@ pub State is saved_state.Stored {
       tx.keeps_rule("a time that has gone by isn't traded", past_is_not_traded)
     proved require kept_past_is_not_traded
 
+    // If nobody pays, a ship enters at the first second of its baseline. From then on, no trade may
+    // involve it.
+    entered_ships_stay = rounds.all_changes(before.rounds, (_, _, new) => {
+      round = new else return true
+      round.latest().all(passage => {
+        tx.now.seconds() < 60 * passage.baseline
+          or (passage.start == passage.baseline and passage.payment == 0)
+      })
+    })
+
+    kept_entered_ships_stay =
+      tx.keeps_rule("a ship that has entered doesn't trade", entered_ships_stay)
+    proved require kept_entered_ships_stay
+
     // A round that was saved before the gap counted between rounds can still close.
     rounds_are_apart = rounds.all_changes(before.rounds, (id, was, new) => {
       round = new else return true

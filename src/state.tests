@@ -211,7 +211,7 @@ test "each ship gets one passage, and the payments balance" {
   expect refusal(open, "", closing, state => settle(edit state, [("a", -1)])) == rule
 }
 
-test "a time that has gone by isn't traded" {
+test "a time that has gone by isn't traded, and nor is that of a ship that has entered" {
   var open = with_open_round()
   put_ship(edit open, "b", fleets.ship(0, crossing: 30))
   for (baseline, start, payment) in [(140, 100, 0), (100, 140, 0), (100, 100, 1)] {
@@ -221,7 +221,12 @@ test "a time that has gone by isn't traded" {
     ]
 
     round = Round { ..round_from(100), passages }
-    expect refusal(open, "", closing + 59s, state => state.rounds.put("r", round)) == ""
+    expect refusal(open, "center", closing - 1ms, state => state.rounds.put("r", round)) == ""
+    for now in [closing, closing + 59s] {
+      expect refusal(open, "", now, state => state.rounds.put("r", round))
+        == if baseline == 100 { "a ship that has entered doesn't trade" } else { "" }
+    }
+
     expect refusal(open, "", closing + 60s, state => state.rounds.put("r", round))
       == "a time that has gone by isn't traded"
   }
