@@ -24,6 +24,8 @@
    closing.
 9. A change of agent alone changes no ship's details, and no ship's time under arrival order.
 10. No ship is held over unless the center's request allowed it.
+11. Once my ship's entry minute has begun, neither closing nor a revision changes its time or its
+    amount.
 
 ## Other rules
 ### Times
@@ -31,6 +33,7 @@
   ship's exit to the next one's entry.
 - A ship's whole passage lies inside one tide window. Its windows are listed in order, with time
   between them. A ship that needs no tide has none, and an empty list is refused.
+- A ship counts as having entered from the first second of its entry minute, by the server's clock.
 - A ship's passage and the gap after it end by the round's `ends_at`, and rounds can't overlap.
 - Between two rounds, the longer of their gaps counts. So if the later round's gap is longer, it has
   to begin later by the difference, or the second of the two to be opened gets a 409. Between two
@@ -66,18 +69,17 @@
   round. It stays its own agent's, and only counts while the ship is theirs. So a new agent starts
   with no stated cost, and a former one who gets the ship back finds theirs as they left it.
 - If the server is down at `closes_at`, the round closes when it's back, with the costs that were
-  stated in time. A ship whose arrival-order time has gone by keeps that time, and neither pays nor
-  is paid. The others trade from the current minute on. The channel is taken to have run in arrival
-  order meanwhile, so a ship that waited for word is left with a time that has gone by.
+  stated in time. Ships whose arrival-order minutes haven't begun trade from the current minute on.
+  The channel is taken to have run in arrival order meanwhile, so a ship that waited for word is
+  left with a time that has gone by.
 - No notice is promised. `closes_at` may be `starts_at`, and a ship may be moved to the very minute
-  of closing.
+  of closing, if the channel is free then.
 - The service says who owes what, and moves no money.
 
 ### Revisions
 - In a closed round, the center may enter a new emergency or declare a ship one. Each makes one
   revision, in the five steps that README.md gives, and can't be undone. Any other late ship needs a
   later round.
-- A ship counts as having entered from the first second of its entry minute, by the server's clock.
 - A held-over ship stays held over, even if a later revision leaves room, unless it's declared an
   emergency. It keeps its name in the round.
 - Declaring a ship an emergency adds nothing to its history if its time stays the same.

@@ -41,6 +41,10 @@ saving:
     ["Borealis","2040-05-01T06:00:00.000Z","2040-05-01T06:50:00.000Z",50000,0]
     ["Aurora","2040-05-01T07:00:00.000Z","2040-05-01T07:50:00.000Z",0,50000]
 
+**A round has to close before `starts_at` for a ship due then to trade.** A ship counts as having
+entered from the first second of its minute. So at any closing, on time or late, one whose
+arrival-order minute has begun keeps that time, and neither pays nor is paid.
+
 ## Handing a ship to another agent
 
 Until closing, the center may amend a ship's `agent`, alone or with its other fields. In the
@@ -168,16 +172,17 @@ that had a time still has one afterward, unless the request's `may_hold_over` wa
 changes nothing else, are only tested.
 
 **Of times that have gone by** (src/state.stet): however late a round is closed or revised, no ship
-is moved from or to a minute that's over by the server's clock, or is charged or paid for one. The
-minute that's under way isn't over, so a late closing can still move a ship that was due to enter
-seconds ago.
+is moved from or to a minute that's over by the server's clock, or is charged or paid for one. And
+at closing, a ship whose arrival-order minute has begun, even by a second, keeps that time, and
+neither pays nor is paid. Another ship may still be moved to the minute that's under way, if the
+channel is free.
 
 The proofs above cover what this release saves, starting from an empty store. They don't cover
 rounds that an earlier release saved (NOTES.md), or say that a round ever closes.
 
 **Of each exchange that the search proposes** (src/deal.stet):
 - It's made if and only if it's safe, saves a cent, uses no time that has gone by, and moves no
-  emergency and no ship without a stated cost.
+  emergency, no ship that has entered and no ship without a stated cost.
 - The ships that it moves are paid for their delay or charged for their gain, and get equal shares
   of the saving, to within a cent. The others get nothing from it.
 

@@ -56,7 +56,7 @@ pub fn close(edit state: State, edit tx: Tx, round_id: Str) {
 }
 
 spec fn leaves_past_alone(passage: Passage, now: Minute) -> Bool {
-  min(passage.start, passage.baseline) >= now
+  (passage.start >= now and passage.baseline > now)
     or (passage.start == passage.baseline and passage.payment == 0)
 }
 

@@ -30,9 +30,11 @@ pub type Deal {
     }
   }
 
-  // Nobody is moved to a time that has gone by, or from one, since that ship may have sailed.
+  // Nobody is moved to a minute that's over, or from one that has begun, since that ship has
+  // entered.
   claim every i in 0..@line.size {
-    min(@starts[i], @baseline[i]) >= @made_at or (@starts[i] == @baseline[i] and @payments[i] == 0)
+    (@starts[i] >= @made_at and @baseline[i] > @made_at)
+      or (@starts[i] == @baseline[i] and @payments[i] == 0)
   }
 
   // No method changes the terms, or pays anyone but by an equal share of what it saves.
@@ -112,7 +114,7 @@ pub fn Deal.starting_from(
 pub fn Deal.trading_cost(self, index: Size) -> HourlyCost? {
   require index < @line.size
 
-  if @line[index].is_emergency or @baseline[index] < @made_at { none } else { @costs[index] }
+  if @line[index].is_emergency or @baseline[index] <= @made_at { none } else { @costs[index] }
 }
 
 // Moves the ships to `starts` and divides the saving. Returns false, and changes nothing, if that
@@ -128,7 +130,8 @@ pub fn Deal.exchange(edit self, starts: [Minute]) -> Bool {
         starts[i] == (old @starts)[i]
           or (not @line[i].is_emergency
             and @costs[i] is not none
-            and min(starts[i], @baseline[i]) >= @made_at)
+            and starts[i] >= @made_at
+            and @baseline[i] > @made_at)
       }
       and range_list(0, starts.size).sum(i => (old self).loss(i, starts[i])) < 0)
 

@@ -27,9 +27,11 @@ test "no saving moves an emergency, or a ship with no stated cost" {
   expect not silent.exchange([60, 0])
 }
 
-test "no saving moves a ship from or to a time that has gone by" {
+test "no saving moves a ship from a minute that has begun, or to one that's over" {
   var sailed = Deal(strait, 1, [ship(0), ship(0)], [0, 1_000_000_000])
   expect not sailed.exchange([61, 1])
+  var entering = Deal(strait, 0, [ship(0), ship(0)], [0, 1_000_000_000])
+  expect not entering.exchange([60, 0])
   var waiting = Deal(strait, 10, [ship(20), ship(0)], [0, 1_000_000_000])
   expect not waiting.exchange([70, 9])
   expect waiting.exchange([70, 10])

@@ -47,10 +47,12 @@ test "a deep ship is paid for the whole wait until its next tide" {
   expect deal.starts == [600, 0] and deal.payments == [1_100_00, -1_100_00]
 }
 
-test "the minute in which a round closes can still be traded" {
+test "the minute in which a round closes can be bought only if no ship is due in it" {
   line = [ship(0), ship(0)]
-  expect settle(strait, 0, line, [100_00, 900_00]).starts == [60, 0]
+  expect settle(strait, -1, line, [100_00, 900_00]).starts == [60, 0]
+  expect settle(strait, 0, line, [100_00, 900_00]).starts == [0, 60]
   expect settle(strait, 1, line, [100_00, 900_00]).starts == [0, 60]
+  expect settle(strait, 0, [deep(0, [(20, 500)]), ship(0)], [100_00, 900_00]).starts == [60, 0]
 }
 
 test "a ship passes several that can't be passed one at a time" {
@@ -111,7 +113,7 @@ test "no swap or move of one ship is left that would save anything" (
   deal = settle(strait, now, ships.map(((sketch, _)) => sketch.ship()), costs)
   order = List
     .filled_by(ships.size, i => i)
-    .filter(i => not deal.line[i].is_emergency and costs[i] is not none and deal.baseline[i] >= now)
+    .filter(i => not deal.line[i].is_emergency and costs[i] is not none and deal.baseline[i] > now)
     .sorted_by(i => deal.starts[i])
   expect model_timetable(deal, order) == some(deal.starts)
 

@@ -356,18 +356,6 @@ test "a round that closes after it has begun trades only the times that are stil
   })
 }
 
-test "a round that closes just as it begins still trades its first time" {
-  with_server(() => {
-    port = open_port()
-    _ = port.center.delete(port.round)
-    opened = port.center.post("/rounds", new_round(at("12:00"), at("12:00"), at("23:00")))
-    prompt = Port { ..port, round: "/rounds/{opened.text_at("id")}" }
-    _ = enter_pair(prompt)
-    wait(181m)
-    expect prompt.outcome_seen_by(port.center) == pair_outcome
-  })
-}
-
 // Under arrival order Aurora has 06:00, and each later ship costs more than the one ahead.
 fn rising_round(closes_at: Str) -> Port {
   port = open_morning_port(closes_at)
