@@ -5,8 +5,8 @@ import server/request_search
 import server/scenarios { Reply, TestClient, anonymous, kill, power_loss, start, wait }
 import server/two_worlds { Worlds }
 import ./scenes {
-  Port, as_emergency, at, center_settings, history_of, log_in, new_round, new_ship, on_tides,
-  open_morning_port, open_port, open_round, sign_up, state_cost,
+  Port, as_emergency, at, center_named, center_settings, history_of, log_in, new_round, new_ship,
+  on_tides, open_morning_port, open_port, open_round, send_password, sign_up, state_cost,
 }
 
 with scenarios
@@ -21,6 +21,42 @@ test "only the center opens a round" {
     opened = open_round(log_in("center"))
     expect opened.status() == 201
     expect opened.text_at("starts_at") == at("12:00") and opened.int_at("gap_minutes") == 10
+  })
+}
+
+// Restarts the server with the center's account "harbor". Returns the port with that as its center.
+fn replace_center(port: Port) -> Port {
+  start(center_named("harbor"))
+  Port { ..port, center: log_in("harbor") }
+}
+
+test "a new center's account shuts the old one, and leaves agents and rounds alone" {
+  with_server(() => {
+    leaked = open_port()
+    aurora = leaked.enter("Aurora", "ann", "10:00")
+    _ = state_cost(leaked.ann, aurora, 500)
+    port = replace_center(leaked)
+    expect port.try_enter("Borealis", "bo", "10:30").status() == 201
+
+    expect send_password("/login", "center").status() == 403
+    expect send_password("/join", "center").status() == 409
+    expect leaked.center.get(aurora).status() == 401
+    expect leaked.try_enter("Mercy", "bo", "10:00", as_emergency).status() == 401
+    expect port.queue_seen_by(port.center) == ["Aurora 12:00", "Borealis 13:00"]
+    expect cost_seen_by(port.ann, aurora) == "500"
+  })
+}
+
+test "a start that creates no center's account changes no account and ends no session" {
+  with_server(() => {
+    port = replace_center(open_port())
+    unset: List<Text> = ["CENTER_NAME=", "CENTER_PASSWORD="]
+    for i, restart in [center_named("harbor"), unset, center_named("ann"), center_settings] {
+      start(restart)
+      expect port.try_enter("Ship {i}", "ann", "10:00").status() == 201
+      expect send_password("/login", "center").status() == 403
+      expect open_round(port.ann).status() == 403
+    }
   })
 }
 

@@ -4,10 +4,18 @@ import json
 import time
 import server/scenarios { Reply, TestClient, anonymous, as_user, wait }
 
-pub const center_settings: List<Text> = ["CENTER_NAME=center", "CENTER_PASSWORD=center password"]
+pub fn center_named(name: Str) -> List<Text> {
+  ["CENTER_NAME={name}", "CENTER_PASSWORD={name} password"]
+}
+
+pub const center_settings: List<Text> = center_named("center")
+
+pub fn send_password(path: Str, name: Str) -> Reply {
+  anonymous().post(path, "name={name}&password={name}+password", :form)
+}
 
 fn signed_in(path: Str, name: Str) -> TestClient {
-  as_user(name).with_login(anonymous().post(path, "name={name}&password={name}+password", :form))
+  as_user(name).with_login(send_password(path, name))
 }
 
 pub fn sign_up(name: Str) -> TestClient { signed_in("/join", name) }
