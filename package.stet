@@ -8,3 +8,5 @@ limits src/main.stet
   may edit ($DATA or data) including $MORE_DATA
   // A change that skipped its proof could break the promises in src/promises.stet.
   nobody may use saved_state.Tx.skip_proof
+  // A center's account that was shut stays shut, and only a start creates one.
+  nobody may use members.enable, members.set_role

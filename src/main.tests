@@ -60,6 +60,72 @@ test "a start that creates no center's account changes no account and ends no se
   })
 }
 
+type AccountName = center | harbor | pilot | ann
+
+// In capitals, a name is the same account's but comes with another password.
+type AccountStep =
+  | join(AccountName)
+  | start_as(AccountName)
+  | start_in_capitals(AccountName)
+  | start_with_short_password(AccountName)
+  | start_unset
+
+fn expect_shut(name: Str, former: TestClient) {
+  expect send_password("/login", name).status() == 403
+  for (method, pattern) in scenarios.served_routes() {
+    if pattern is "/join" | "/login" | "/healthz" { continue }
+    for path in scenarios.fill_in_path(pattern, ["x"]) {
+      expect former.call(method, path, "").status() == 401
+    }
+  }
+}
+
+test "after any starts and sign-ups, only the newest center's account works" (
+  steps: List<AccountStep>,
+) {
+  set_time_limit(5m)
+  with_server(() => {
+    var centers: List<(Text, TestClient)> = [("center", log_in("center"))]
+    var agents = List<TestClient>(), taken = Set.of(["center"])
+    for step in steps.first_items(6) {
+      match step {
+        :join(name) => if taken.add(name.name) {
+          agents.push(sign_up(name.name))
+        } else {
+          expect send_password("/join", name.name).status() == 409
+        }
+        :start_as(name) | :start_in_capitals(name) => {
+          spelled = if step is :start_as(_) { name.name } else { name.name.upper_ascii() }
+          start(center_named(spelled))
+          if taken.add(name.name) { centers.push((spelled, log_in(spelled))) }
+        }
+        :start_with_short_password(name) => start(["CENTER_NAME={name.name}", "CENTER_PASSWORD=x"])
+        :start_unset => start(["CENTER_NAME=", "CENTER_PASSWORD="])
+      }
+
+      (name, newest) = centers[centers.size - 1]
+      for client in [newest, log_in(name)] { expect client.delete("/rounds/x").status() == 404 }
+      for agent in agents { expect agent.delete("/rounds/x").status() == 403 }
+      for (earlier, former) in centers[..centers.size - 1] { expect_shut(earlier, former) }
+    }
+  })
+}
+
+test "whatever fails as the center's account is replaced, just one account works" {
+  set_time_limit(5m)
+  with_server(() => {
+    leaked = log_in("center")
+    simulate(() => start(center_named("harbor")))
+    power_loss()
+    start(["CENTER_NAME=", "CENTER_PASSWORD="])
+    if send_password("/login", "harbor").status() == 200 {
+      expect_shut("center", leaked)
+    } else {
+      expect open_round(leaked).status() == 201
+    }
+  })
+}
+
 test "a round whose times make no sense is refused" {
   with_server(() => {
     center = log_in("center")
