@@ -1,6 +1,9 @@
 # Notes
 
 ## Open questions
+- Should a start shut the older of two center's accounts that an earlier release created? Rule 12
+  suggests so, but a start that creates no account is to change none. For now both work until the
+  next replacement, as README.md warns.
 - Should a cost count again when its ship is handed back to the agent who stated it? The ticket on
   handovers doesn't mention costs. For now it does, since otherwise the center could erase a cost by
   handing the ship away and back, against rule 5. But the cost may be stale by then, and its agent
@@ -26,6 +29,7 @@
 10. No ship is held over unless the center's request allowed it.
 11. Once my ship's entry minute has begun, neither closing nor a revision changes its time or its
     amount.
+12. Once the center's account is replaced, no earlier one can read or change anything.
 
 ## Other rules
 ### Times
@@ -91,8 +95,8 @@
 ### Accounts and limits
 - Anyone may join as an agent, so the center has to learn an agent's account name from them. A name
   can't have an @, an account can't be deleted, and the center can't be an agent.
-- No password can be changed, and no account shut. New `CENTER_` settings add a second center's
-  account, and the first keeps its rights.
+- No password can be changed, and an agent's account can't be shut. A center's account that was shut
+  keeps its name, so nobody can join under it.
 - Two ships in a round can't share a name, whatever its case.
 - A round lasts at most 31 days, and has at most 200 ships at closing and 20 revisions after it. A
   ship has at most 64 tide windows, and a cost of at most 1,000,000,000 cents an hour.

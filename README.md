@@ -15,7 +15,7 @@ NOTES.md has the finer rules.
     CENTER_NAME=center CENTER_PASSWORD='a long password' tmp/main
 
 It listens on 127.0.0.1:8080 and saves to data/, unless you set `HOST`, `PORT` or `DATA`. The two
-`CENTER_` settings create the center's account, once. Then, with curl and jq:
+`CENTER_` settings create the center's account, if its name was never taken. Then, with curl and jq:
 
     api=127.0.0.1:8080
     token() { curl -s $api/$1 --json '{"name":"'$2'","password":"a long password"}' | jq -r .token; }
@@ -97,6 +97,24 @@ Mercy takes 06:00. Borealis is back at 07:00, and still owes the $500:
     2040-05-01T06:00:00.000Z
     [0,"2040-05-01T07:00:00.000Z","2040-05-01T06:00:00.000Z",50000,0]
     [1,"2040-05-01T07:00:00.000Z","2040-05-01T07:00:00.000Z",0,0]
+
+## Replacing a leaked center password
+
+Restart with a new password **and a name that no account has ever had:**
+
+    CENTER_NAME=harbor CENTER_PASSWORD='another long password' tmp/main
+
+That creates a new center's account, and shuts every earlier one for good. Their logins get 403, and
+their tokens 401. Agents and rounds are untouched, so whatever was done with the leaked password
+stands.
+
+**A new password under the same name is ignored.** A start that creates no account changes no
+account and ends no session. That's also so if the name is unset, an agent has joined under it, or
+the password is refused, and the server starts all the same. So check that the new account logs in,
+and that the old one doesn't.
+
+If an earlier release left you with two center's accounts, both work until you replace them in this
+way, with a third name.
 
 ## Routes
 
@@ -249,6 +267,8 @@ It's proved that a revision isn't saved otherwise, but only tested that the chec
   and after handovers.
 - That a round closes on time, through races and crashes, and that a revision or a handover is saved
   whole.
+- That a new center's account shuts every earlier one, on every route and through crashes, and that
+  other starts change no account.
 
 test/run.stet runs rounds of the largest size through the built server, and leaves one of them to
 close itself. In each, it hands ships over and back, and takes 20 emergencies.

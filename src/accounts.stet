@@ -1,10 +1,28 @@
-// Agents sign up here, and everyone logs in. The center's account comes from main's settings.
+// Agents sign up here, and everyone logs in. The center's account comes from the settings.
 import error
 import server/account
 import server/http { Anyone, NoLimit, Request, Response, SignedIn }
 import server/members
 import server/verbs { Verbs }
-import ./state { database }
+import ./state { center_role, database }
+
+// If the settings have a name that was never taken, this creates the center's account, and shuts
+// every earlier one in the same change. Those keep their names, so nobody can join under them.
+pub fn set_up_center() {
+  members.add_admin_from_env_with(
+    "CENTER_NAME",
+    "CENTER_PASSWORD",
+    database,
+    role: center_role,
+    (draft, new) => {
+      for member in draft.tx.members.list().items {
+        if member.role >= center_role and member.id != new.id and not member.disabled {
+          members.disable(edit draft.tx, member.id, members.allowed_by_app(), database)
+        }
+      }
+    },
+  )
+}
 
 pub fn add_routes(edit router: http.Router<Text>) {
   router.write("POST /logout", log_out)

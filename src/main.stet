@@ -59,7 +59,7 @@ fn main() {
   // Check the settings first, since opening the data may upgrade it, and that can't be undone.
   http_config.validate(host)
   with saved_state.Store = database.open() {
-    members.add_admin_from_env("CENTER_NAME", "CENTER_PASSWORD", database, role: center_role)
+    accounts.set_up_center()
     cores.each(config.core_count(port), _ => {
       http.serve(host, port, http_config, sign_in, errors, add_routes, store: database.upkeep())
     })
