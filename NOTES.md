@@ -4,17 +4,14 @@
 - Should a start shut the older of two center's accounts that an earlier release created? Rule 12
   suggests so, but a start that creates no account is to change none. For now both work until the
   next replacement, as README.md warns.
-- Should a cost count again when its ship is handed back to the agent who stated it? The ticket on
-  handovers doesn't mention costs. For now it does, since otherwise the center could erase a cost by
-  handing the ship away and back, against rule 5. But the cost may be stale by then, and its agent
-  can't retract it while the ship is someone else's.
 
 ## What must always hold
 1. By the cost that I stated, closing never leaves my ship worse off than under arrival order, and a
    revision never leaves it worse off than at its baseline.
 2. My ship is never sent into the channel before it has arrived, outside its tide windows, or
    within the safe gap of another ship, in its own round or any other.
-3. Nobody can buy emergency priority, or pay to move a ship that has it. No trade holds a ship over.
+3. Nobody can buy emergency priority, or pay to move a ship that has it. Neither closing's trades
+   nor a revision's own hold a ship over, though a ship that sold its time may be held over later.
 4. The charges and compensation of closing, and of each revision, balance to the cent, and the
    center keeps nothing.
 5. Nobody but me can read or change the cost that I stated, and that includes the center. After
@@ -71,7 +68,8 @@
   let either work out another ship's cost, and each revision's amounts can tell more.
 - A cost stays when the center amends or hands over its ship, and is deleted with the ship or the
   round. It stays its own agent's, and only counts while the ship is theirs. So a new agent starts
-  with no stated cost, and a former one who gets the ship back finds theirs as they left it.
+  with no stated cost, and a former one who gets the ship back finds theirs as they left it, and
+  counting again. They can't retract it while the ship is someone else's.
 - If the server is down at `closes_at`, the round closes when it's back, with the costs that were
   stated in time. Ships whose arrival-order minutes haven't begun trade from the current minute on.
   The channel is taken to have run in arrival order meanwhile, so a ship that waited for word is
