@@ -271,4 +271,5 @@ It's proved that a revision isn't saved otherwise, but only tested that the chec
   other starts change no account.
 
 test/run.stet runs rounds of the largest size through the built server, and leaves one of them to
-close itself. In each, it hands ships over and back, and takes 20 emergencies.
+close itself. In each, it hands ships over and back, takes 20 emergencies, and has one refused that
+would hold ships over. Then it replaces the center's account.

@@ -18,6 +18,7 @@ data Progress is Json { is_closed: Bool }
 data Tide is Json { from: Moment, until: Moment }
 data Cost is Json { cents_per_hour: Int }
 data Handover is Json { agent: Text }
+data Refusal is Json { error: Text }
 
 data Passage is Json {
   enters_at: Moment,
@@ -62,13 +63,13 @@ const gap = 10m
 const time_to_fill = 25s  // It takes about a second.
 
 // Starts the server, and waits until it says that it's ready.
-fn start() -> exec.Child {
+fn start(center_name: Str) -> exec.Child {
   program = settings.program("PROGRAM") else panic("PROGRAM isn't set")
   options = exec.Start {
     output: :pipe,
     error: :inherit,
     env: [
-      exec.Variable { name: "CENTER_NAME", value: "center" },
+      exec.Variable { name: "CENTER_NAME", value: center_name },
       exec.Variable { name: "CENTER_PASSWORD", value: password },
     ],
     overrides: exec.any_environment(),
@@ -223,6 +224,25 @@ fn check_changes(before: [Listed], after: [Listed], emergency: Str) {
   }
 }
 
+// Sends an emergency that would fill all but the first five days of the round.
+fn check_hold_over_is_refused(center: web.Client, round: Str, starts_at: Moment) {
+  ship = NewShip {
+    name: "Mistyped",
+    agent: "ann",
+    arrives_at: starts_at + 120h,
+    passage_minutes: (longest_round - 120h - gap).seconds() / 60,
+    tide_windows: none,
+    is_emergency: none,
+  }
+
+  call = web.Request { method: "POST", body: :json(json.encode(ship)) }
+  check(
+    center.send("/rounds/{round}/emergencies", call) is :response(reply)
+      and json.decode<Refusal>(reply.full_body()).error == "would_hold_over",
+    "a hold-over is refused",
+  )
+}
+
 // Takes as many emergencies as a round may, and checks each revision. Every other one declares the
 // last ship in the list. Returns the ships as they end up.
 fn revise_round(
@@ -233,6 +253,7 @@ fn revise_round(
 ) -> Ships {
   var listed = center.get_json<Ships>("/rounds/{round}/ships"), rng = random.new(2), slowest = 0s
   for revision in 1..=most_revisions {
+    if revision == most_revisions { check_hold_over_is_refused(center, round, starts_at) }
     began = Clock.monotonic()
     id = if revision % 2 == 0 {
       last = listed.ships.last_where(each => entered.get(each.id)?.0.is_emergency == false)
@@ -311,14 +332,19 @@ fn run_round(
 }
 
 fn main() {
-  var server = start()
+  var server = start("center")
   (center, ann) = (signed_in("/login", "center"), signed_in("/join", "ann"))
   bo = signed_in("/join", "bo")
   rounds = Traffic.all.map(traffic => run_round(center, ann, bo, traffic))
 
-  // The outcomes are really on the disk.
+  // The outcomes are really on the disk, and outlast the center's account.
   _ = exec.stop(server, :kill, 0s)
-  server = start()
+  server = start("harbor")
+  check(
+    center.send("/rounds", web.Request {}) is :response(reply) and reply.status == 401,
+    "the earlier center's account is shut",
+  )
+
   for (round, outcome) in rounds {
     check(ann.get_json<Ships>("/rounds/{round}/ships") == outcome, "an outcome survives a crash")
   }
