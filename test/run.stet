@@ -90,7 +90,7 @@ fn signed_in(path: Url, name: Str) -> web.Client {
 
 // In a `reversed` round each ship costs more than the one ahead, so every pair trades places. A
 // `tidal` one is the same with narrow tides, and a `mixed` one has some of everything.
-type Traffic = reversed | tidal | mixed
+type Traffic = reversed | mixed | tidal
 
 // Returns the ship and its cost.
 fn draw_ship(
@@ -284,14 +284,11 @@ fn revise_round(
   listed
 }
 
-// Fills a round, closes it, revises it and checks it. Returns its id and its ships. The tidal round
-// is the most work, and is left to the deadline's job, whose limit on CPU time isn't the route's.
-fn run_round(
-  center: web.Client,
-  ann: web.Client,
-  bo: web.Client,
-  traffic: Traffic,
-) -> (Text, Ships) {
+data FullRound { round: Text, traffic: Traffic, terms: Terms, entered: Map<Text, (NewShip, Int)> }
+
+// The tidal round is the most work, and is left to the deadline's job, whose limit on CPU time
+// isn't the route's.
+fn fill_round(center: web.Client, ann: web.Client, bo: web.Client, traffic: Traffic) -> FullRound {
   starts_at = (Clock.now() + 1h).round_up(1m) + longest_round * Int(traffic)
   terms = Terms {
     closes_at: if traffic is :tidal { Clock.now() + time_to_fill } else { starts_at },
@@ -310,7 +307,13 @@ fn run_round(
   }
 
   hand_over_and_back(center, bo, round, entered.keys().first_items(10))
+  FullRound { round, traffic, terms, entered }
+}
 
+// Closes a round, revises it and checks it. Returns its id and its ships.
+fn run_round(center: web.Client, full: FullRound) -> (Text, Ships) {
+  FullRound { round, traffic, terms, .. } = full
+  var entered = copy full.entered
   took = if traffic is :tidal {
     wait_for_closing(center, round, terms.closes_at)
   } else {
@@ -328,14 +331,17 @@ fn run_round(
   }
 
   Console.print("a {traffic.name} round closed in {took}, and saved {saved} cents")
-  (round, revise_round(center, round, starts_at, edit entered))
+  (round, revise_round(center, round, terms.starts_at, edit entered))
 }
 
 fn main() {
   var server = start("center")
   (center, ann) = (signed_in("/login", "center"), signed_in("/join", "ann"))
   bo = signed_in("/join", "bo")
-  rounds = Traffic.all.map(traffic => run_round(center, ann, bo, traffic))
+
+  // They're all filled first, so that the others are run while the last waits for its deadline.
+  filled = Traffic.all.map(traffic => fill_round(center, ann, bo, traffic))
+  rounds = filled.map(full => run_round(center, full))
 
   // The outcomes are really on the disk, and outlast the center's account.
   _ = exec.stop(server, :kill, 0s)
