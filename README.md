@@ -78,13 +78,14 @@ In a closed round, the center may enter a new emergency or declare a ship one. E
    before its previous one. That is its *baseline*.
 4. A ship with no such time in the round is *held over*. It has no time from then on, unless it's
    declared an emergency. **A ship can still be held over where another order would fit them all,**
-   as when one that had a later tide to fall back on takes the only time that it could use.
+   as when its last tide goes to a ship that could have waited for another.
 5. The ships of step 3 that have a baseline and a stated cost trade as at closing, starting from
    their baselines. None may go before its previous time. New amounts are added to the old.
 
 **An accepted emergency can't be undone or amended.** So a revision that would hold a ship over gets
-409 `would_hold_over` and changes nothing, unless the request's query has `may_hold_over=true`. Check
-the emergency's details before you send that. A mistake that only delays ships is accepted at once.
+409 `would_hold_over` and changes nothing, unless the request's query has `may_hold_over=true`.
+Check the emergency's details before you send that. A mistake that only delays ships is accepted at
+once.
 
 To go on with the example:
 
@@ -186,8 +187,8 @@ job saved it (src/promises.stet):
 
 **Of hold-overs** (src/revising.stet and src/emergencies.stet): on both emergency routes, each ship
 that had a time still has one afterward, unless the request's `may_hold_over` was `true`. That
-`would_hold_over` is only given where a ship would be held over, which ship it names, and that `true`
-changes nothing else, are only tested.
+`would_hold_over` is only given where a ship would be held over, which ship it names, and that
+`true` changes nothing else, are only tested.
 
 **Of times that have gone by** (src/state.stet): however late a round is closed or revised, no ship
 is moved from or to a minute that's over by the server's clock, or is charged or paid for one. And
@@ -258,6 +259,8 @@ It's proved that a revision isn't saved otherwise, but only tested that the chec
   ship is waiting and there are no tides.
 - That valid requests are accepted, and that a ship or an emergency is refused only if it really has
   no time. Revisions are compared with a plain model.
+- That where ships and the emergency arrive on the hour, each take an hour and have at most one
+  tide, none is held over if any order fits them all.
 - That each handler passes on its real caller and inputs, such as the cost or the new emergency that
   was sent, and that ids rise in the order that ships are entered.
 - The times that an open round shows, the order of lists, a round's `revision`, and the replies to
