@@ -157,6 +157,25 @@ own:
 | `too_many_revisions` | The round has had 20 |
 | `would_hold_over` | The revision would hold ships over, and `may_hold_over` isn't `true`. Of those, `ship` names the one whose previous time is earliest. Ships already held over don't count |
 
+## Limits to know about
+
+- **Nobody is told of a handover,** although it switches a cost off or on. The center has to tell
+  both agents itself.
+- **The server's log shows who stated a cost,** by the account's id, though it doesn't show the
+  amount. Keep the log from anyone who mustn't know that.
+- **A stranger can join under a name that looks like an agent's,** such as "ann" with a Cyrillic
+  first letter, and naming that account gives the stranger the ship. Anyone may join, so the center
+  has to learn an agent's exact account name from them.
+- **An emergency can't run past its round's end.** It gets `no_passage`, even if the channel is empty
+  and the next round begins right then.
+- **A ship that waited through an outage gets no other time in its round.** The channel is taken to
+  have run in arrival order while the server was down, so a ship whose minute began then counts as
+  having entered, and can't be declared an emergency or entered again under its name.
+- **With memory full, no round closes** and no emergency is taken, although `/healthz` still answers
+  200. Closed rounds are never removed, so the data only grows, but canceling open ones makes room.
+- **Others' wrong passwords can slow the center's login,** which may get 429 while they come from
+  the same address. A session that the center already has goes on working.
+
 ## What's proved
 
 **Of the closing of every round in the store,** by its stored ships and costs, whichever route or
