@@ -6,7 +6,7 @@ import server/scenarios { Reply, TestClient, anonymous, kill, power_loss, start,
 import server/two_worlds { Worlds }
 import ./scenes {
   Port, as_emergency, at, center_named, center_settings, history_of, log_in, new_round, new_ship,
-  on_tides, open_morning_port, open_port, open_round, send_password, sign_up, state_cost,
+  on_tides, open_port, open_round, send_password, sign_up, state_cost, wait_until,
 }
 
 with scenarios
@@ -20,7 +20,7 @@ test "only the center opens a round" {
 
     opened = open_round(log_in("center"))
     expect opened.status() == 201
-    expect opened.text_at("starts_at") == at("12:00") and opened.int_at("gap_minutes") == 10
+    expect opened.text_at("starts_at") == at("06:00") and opened.int_at("gap_minutes") == 10
   })
 }
 
@@ -33,16 +33,16 @@ fn replace_center(port: Port) -> Port {
 test "a new center's account shuts the old one, and leaves agents and rounds alone" {
   with_server(() => {
     leaked = open_port()
-    aurora = leaked.enter("Aurora", "ann", "10:00")
+    aurora = leaked.enter("Aurora", "ann", "04:00")
     _ = state_cost(leaked.ann, aurora, 500)
     port = replace_center(leaked)
-    expect port.try_enter("Borealis", "bo", "10:30").status() == 201
+    expect port.try_enter("Borealis", "bo", "04:30").status() == 201
 
     expect send_password("/login", "center").status() == 403
     expect send_password("/join", "center").status() == 409
     expect leaked.center.get(aurora).status() == 401
-    expect leaked.try_enter("Mercy", "bo", "10:00", as_emergency).status() == 401
-    expect port.queue_seen_by(port.center) == ["Aurora 12:00", "Borealis 13:00"]
+    expect leaked.try_enter("Mercy", "bo", "04:00", as_emergency).status() == 401
+    expect port.queue_seen_by(port.center) == ["Aurora 06:00", "Borealis 07:00"]
     expect cost_seen_by(port.ann, aurora) == "500"
   })
 }
@@ -53,7 +53,7 @@ test "a start that creates no center's account changes no account and ends no se
     unset: List<Text> = ["CENTER_NAME=", "CENTER_PASSWORD="]
     for i, restart in [center_named("harbor"), unset, center_named("ann"), center_settings] {
       start(restart)
-      expect port.try_enter("Ship {i}", "ann", "10:00").status() == 201
+      expect port.try_enter("Ship {i}", "ann", "04:00").status() == 201
       expect send_password("/login", "center").status() == 403
       expect open_round(port.ann).status() == 403
     }
@@ -130,12 +130,12 @@ test "a round whose times make no sense is refused" {
   with_server(() => {
     center = log_in("center")
     for body in [
-      new_round(at("08:00"), at("12:00"), at("23:00")),
-      new_round(at("12:01"), at("12:00"), at("23:00")),
-      new_round(at("11:00"), at("12:00"), at("12:00")),
-      new_round(at("11:00"), "2027-03-01T12:00:30Z", at("23:00")),
-      new_round(at("11:00"), at("12:00"), "2027-04-01T12:01:00Z"),
-      new_round(at("11:00"), at("12:00"), at("23:00"), gap_minutes: -1),
+      new_round(at("08:00", day: "2027-03-01"), at("06:00"), at("20:00")),
+      new_round(at("06:01"), at("06:00"), at("20:00")),
+      new_round(at("05:00"), at("06:00"), at("06:00")),
+      new_round(at("05:00"), at("06:00:30"), at("20:00")),
+      new_round(at("05:00"), at("06:00"), at("06:01", day: "2027-04-02")),
+      new_round(at("05:00"), at("06:00"), at("20:00"), gap_minutes: -1),
     ] {
       expect center.post("/rounds", body).status() == 400
     }
@@ -147,27 +147,27 @@ test "a round may touch another, but not overlap it" {
     center = log_in("center")
     _ = open_round(center)
     for (starts_at, ends_at, status) in [
-      ("11:00", "12:01", 409),
-      ("22:59", "23:30", 409),
-      ("13:00", "14:00", 409),
-      ("11:00", "23:30", 409),
-      ("11:00", "12:00", 201),
-      ("23:00", "23:30", 201),
+      ("05:00", "06:01", 409),
+      ("19:59", "20:30", 409),
+      ("07:00", "08:00", 409),
+      ("05:00", "20:30", 409),
+      ("05:00", "06:00", 201),
+      ("20:00", "20:30", 201),
     ] {
-      body = new_round(at("10:00"), at(starts_at), at(ends_at))
+      body = new_round(at("04:00"), at(starts_at), at(ends_at))
       expect center.post("/rounds", body).status() == status
     }
   })
 }
 
-// The earlier round has no gap, so a ship in it may leave as late as 13:00.
+// The earlier round has no gap, so a ship in it may leave as late as 07:00.
 test "the longer gap holds between two rounds, whichever is opened first" {
   is_reversed = each(false, true)
   with_server(() => {
     center = log_in("center")
-    earlier = new_round(at("11:00"), at("12:00"), at("13:00"), gap_minutes: 0)
-    for (starts_at, status) in [("13:00", 409), ("13:29", 409), ("13:30", 201)] {
-      later = new_round(at("11:00"), at(starts_at), at("17:00"), gap_minutes: 30)
+    earlier = new_round(at("05:00"), at("06:00"), at("07:00"), gap_minutes: 0)
+    for (starts_at, status) in [("07:00", 409), ("07:29", 409), ("07:30", 201)] {
+      later = new_round(at("05:00"), at(starts_at), at("11:00"), gap_minutes: 30)
       first = center.post("/rounds", if is_reversed { later } else { earlier })
       expect center.post("/rounds", if is_reversed { earlier } else { later }).status() == status
       expect center.delete("/rounds/{first.text_at("id")}").status() == 204
@@ -179,7 +179,7 @@ test "a round with a shorter gap may begin as the one before it ends" {
   with_server(() => {
     center = log_in("center")
     _ = open_round(center)
-    next = new_round(at("11:00"), at("23:00"), at("23:30"), gap_minutes: 0)
+    next = new_round(at("05:00"), at("20:00"), at("20:30"), gap_minutes: 0)
     expect center.post("/rounds", next).status() == 201
   })
 }
@@ -188,13 +188,13 @@ test "agents see the rounds, latest first" {
   with_server(() => {
     (center, ann) = (log_in("center"), sign_up("ann"))
     id = open_round(center).text_at("id")
-    _ = center.post("/rounds", new_round(at("10:00"), at("10:00"), at("12:00")))
+    _ = center.post("/rounds", new_round(at("04:00"), at("04:00"), at("06:00")))
 
     first = ann.get("/rounds?limit=1")
     expect first.int_at("rounds.size") == 1 and first.text_at("rounds.0.id") == id
     second = ann.get("/rounds?from={first.text_at("next")}")
-    expect second.text_at("rounds.0.starts_at") == at("10:00") and second.json_at("next") == "null"
-    expect ann.get("/rounds/{id}").text_at("closes_at") == at("11:00")
+    expect second.text_at("rounds.0.starts_at") == at("04:00") and second.json_at("next") == "null"
+    expect ann.get("/rounds/{id}").text_at("closes_at") == at("05:00")
     expect ann.get("/rounds/nothing").status() == 404
   })
 }
@@ -202,24 +202,24 @@ test "agents see the rounds, latest first" {
 test "ships line up by arrival behind emergencies, and an agent sees only their own" {
   with_server(() => {
     port = open_port()
-    _ = port.enter("Late", "ann", "10:30")
-    _ = port.enter("Deep", "bo", "10:00", on_tides([("15:00", "16:00")]))
-    _ = port.enter("Early", "ann", "10:10")
-    _ = port.enter("Tied", "bo", "10:30")
-    _ = port.enter("Rescue", "bo", "11:50", as_emergency)
+    _ = port.enter("Late", "ann", "04:30")
+    _ = port.enter("Deep", "bo", "04:00", on_tides([("09:00", "10:00")]))
+    _ = port.enter("Early", "ann", "04:10")
+    _ = port.enter("Tied", "bo", "04:30")
+    _ = port.enter("Rescue", "bo", "05:50", as_emergency)
     expect port.queue_seen_by(port.center)
-      == ["Rescue 12:00", "Deep 15:00", "Early 13:00", "Late 14:00", "Tied 16:00"]
-    expect port.queue_seen_by(port.ann) == ["Early 13:00", "Late 14:00"]
+      == ["Rescue 06:00", "Deep 09:00", "Early 07:00", "Late 08:00", "Tied 10:00"]
+    expect port.queue_seen_by(port.ann) == ["Early 07:00", "Late 08:00"]
   })
 }
 
 test "only the center enters ships, and only before closing" {
   with_server(() => {
     port = open_port()
-    body = new_ship("Aurora", "ann", "10:00", as_emergency)
+    body = new_ship("Aurora", "ann", "04:00", as_emergency)
     expect port.ann.post("{port.round}/ships", body).status() == 403
     expect port.center.post("/rounds/nothing/ships", body).status() == 404
-    wait(2h)
+    wait_until("05:00")
     expect port.center.post("{port.round}/ships", body).text_at("error") == "closed"
   })
 }
@@ -228,22 +228,22 @@ test "a ship needs an agent, a name of its own, and tide windows that make sense
   with_server(() => {
     port = open_port()
     for agent in ["nobody", "center"] {
-      expect port.try_enter("Aurora", agent, "10:00").status() == 400
+      expect port.try_enter("Aurora", agent, "04:00").status() == 400
     }
 
     for tides in [
       on_tides([]),
-      on_tides([("14:00", "13:00")]),
-      on_tides([("16:00", "17:00"), ("13:00", "14:00")]),
-      on_tides([("13:00", "14:00"), ("14:00", "15:00")]),
+      on_tides([("08:00", "07:00")]),
+      on_tides([("10:00", "11:00"), ("07:00", "08:00")]),
+      on_tides([("07:00", "08:00"), ("08:00", "09:00")]),
       `,"tide_window":[]`,
     ] {
-      expect port.try_enter("Aurora", "ann", "10:00", tides).status() == 400
+      expect port.try_enter("Aurora", "ann", "04:00", tides).status() == 400
     }
 
-    expect port.try_enter(" ", "ann", "10:00").status() == 400
-    _ = port.enter("Aurora", "ann", "10:00")
-    expect port.try_enter("AURORA", "bo", "10:00").text_at("error") == "duplicate_ship"
+    expect port.try_enter(" ", "ann", "04:00").status() == 400
+    _ = port.enter("Aurora", "ann", "04:00")
+    expect port.try_enter("AURORA", "bo", "04:00").text_at("error") == "duplicate_ship"
   })
 }
 
@@ -257,56 +257,56 @@ test "an agent can't sign up by an email address, which the center couldn't pick
 test "an entry that would strand a ship is refused, and names it" {
   with_server(() => {
     port = open_port()
-    _ = port.enter("Deep", "ann", "10:00", on_tides([("12:00", "13:00")]))
-    refused = port.try_enter("Earlier", "bo", "09:00")
+    _ = port.enter("Deep", "ann", "04:00", on_tides([("06:00", "07:00")]))
+    refused = port.try_enter("Earlier", "bo", "03:00")
     expect refused.status() == 409 and refused.text_at("error") == "no_passage"
     expect refused.text_at("ship") == "Deep"
-    expect port.try_enter("Too late", "bo", "22:01").text_at("ship") == "Too late"
-    expect port.queue_seen_by(port.center) == ["Deep 12:00"]
+    expect port.try_enter("Too late", "bo", "19:01").text_at("ship") == "Too late"
+    expect port.queue_seen_by(port.center) == ["Deep 06:00"]
   })
 }
 
 test "the center amends a ship, and what it leaves out stays" {
   with_server(() => {
     port = open_port()
-    first = port.enter("First", "ann", "10:00")
-    deep = port.enter("Deep", "bo", "10:30", on_tides([("12:00", "14:00")]))
+    first = port.enter("First", "ann", "04:00")
+    deep = port.enter("Deep", "bo", "04:30", on_tides([("06:00", "08:00")]))
     expect port.bo.patch(deep, `{"is_emergency":true}`).status() == 403
     expect port.center.patch(deep, `{"agent_id":"ann"}`).status() == 400
     expect port.center.patch(first, `{"passage_minutes":61}`).text_at("ship") == "Deep"
 
     expect port.center.patch(deep, `{"is_emergency":true}`).status() == 200
-    expect port.queue_seen_by(port.center) == ["Deep 12:00", "First 13:00"]
-    expect port.bo.get(deep).text_at("tide_windows.0.until") == at("14:00")
+    expect port.queue_seen_by(port.center) == ["Deep 06:00", "First 07:00"]
+    expect port.bo.get(deep).text_at("tide_windows.0.until") == at("08:00")
     expect port.ann.get(deep).status() == 404
 
-    tides = on_tides([("15:00", "16:00"), ("20:00", "21:00")])
+    tides = on_tides([("09:00", "10:00"), ("14:00", "15:00")])
     expect port.center.patch(deep, `{"is_emergency":false` + tides + "}").status() == 200
-    expect port.queue_seen_by(port.center) == ["First 12:00", "Deep 15:00"]
+    expect port.queue_seen_by(port.center) == ["First 06:00", "Deep 09:00"]
     expect port.center.patch(deep, `{"tide_windows":null}`).status() == 200
-    expect port.queue_seen_by(port.center) == ["First 12:00", "Deep 13:00"]
+    expect port.queue_seen_by(port.center) == ["First 06:00", "Deep 07:00"]
   })
 }
 
 test "the center withdraws a ship, unless that strands another" {
   with_server(() => {
     port = open_port()
-    first = port.enter("First", "ann", "10:00")
-    _ = port.enter("Second", "ann", "10:10", on_tides([("12:30", "13:20"), ("18:00", "19:00")]))
-    deep = port.enter("Deep", "bo", "10:20", on_tides([("13:00", "14:00")]))
+    first = port.enter("First", "ann", "04:00")
+    _ = port.enter("Second", "ann", "04:10", on_tides([("06:30", "07:20"), ("12:00", "13:00")]))
+    deep = port.enter("Deep", "bo", "04:20", on_tides([("07:00", "08:00")]))
     expect port.ann.delete(first).status() == 403
     expect port.center.delete(first).text_at("ship") == "Deep"
 
     expect port.center.delete(deep).status() == 204 and port.center.delete(first).status() == 204
     expect port.center.delete(first).status() == 404
-    expect port.queue_seen_by(port.center) == ["Second 12:30"]
+    expect port.queue_seen_by(port.center) == ["Second 06:30"]
   })
 }
 
 test "a canceled round frees the channel" {
   with_server(() => {
     port = open_port()
-    ship = port.enter("Aurora", "ann", "10:00")
+    ship = port.enter("Aurora", "ann", "04:00")
     expect port.ann.delete(port.round).status() == 403
     expect port.center.delete(port.round).status() == 204
     expect port.ann.get(ship).status() == 404
@@ -317,14 +317,14 @@ test "a canceled round frees the channel" {
 test "an agent states, changes and retracts a cost until closing" {
   with_server(() => {
     port = open_port()
-    ship = port.enter("Aurora", "ann", "10:00")
+    ship = port.enter("Aurora", "ann", "04:00")
     for cents in [-1, 1_000_000_001] { expect state_cost(port.ann, ship, cents).status() == 400 }
     expect state_cost(port.ann, ship, 500).status() == 204
     expect port.ann.delete("{ship}/cost").status() == 204
     expect port.ann.get("{ship}/cost").json_at("cents_per_hour") == "null"
     for cents in [600, 700] { expect state_cost(port.ann, ship, cents).status() == 204 }
 
-    wait(2h)
+    wait_until("05:00")
     expect state_cost(port.ann, ship, 800).text_at("error") == "closed"
     expect port.ann.delete("{ship}/cost").text_at("error") == "closed"
     expect port.ann.get("{ship}/cost").int_at("cents_per_hour") == 700
@@ -334,7 +334,7 @@ test "an agent states, changes and retracts a cost until closing" {
 test "a session that has logged out can't reach a cost" {
   with_server(() => {
     port = open_port()
-    ship = port.enter("Aurora", "ann", "10:00")
+    ship = port.enter("Aurora", "ann", "04:00")
     expect state_cost(port.ann, ship, 500).status() == 204
     expect port.ann.post("/logout", "").status() == 204
     expect port.ann.get("{ship}/cost").status() == 401
@@ -345,7 +345,7 @@ test "a session that has logged out can't reach a cost" {
 test "neither the center nor another agent can read or change a cost" {
   with_server(() => {
     port = open_port()
-    ship = port.enter("Aurora", "ann", "10:00")
+    ship = port.enter("Aurora", "ann", "04:00")
     _ = state_cost(port.ann, ship, 500)
     for other in [port.center, port.bo] {
       expect other.get("{ship}/cost").status() == 404
@@ -358,19 +358,19 @@ test "neither the center nor another agent can read or change a cost" {
 // Ann's ship is an hour ahead of Bo's, and an hour costs her $100 and him $900. Returns their
 // paths.
 fn enter_pair(port: Port) -> (Text, Text) {
-  (aurora, borealis) = (port.enter("Aurora", "ann", "10:00"), port.enter("Borealis", "bo", "10:30"))
+  (aurora, borealis) = (port.enter("Aurora", "ann", "04:00"), port.enter("Borealis", "bo", "04:30"))
   expect state_cost(port.ann, aurora, 100_00).status() == 204
   expect state_cost(port.bo, borealis, 900_00).status() == 204
   (aurora, borealis)
 }
 
-const pair_outcome: List<Text> = ["Borealis 12:00 -50000", "Aurora 13:00 50000"]
+const pair_outcome: List<Text> = ["Borealis 06:00 -50000", "Aurora 07:00 50000"]
 
 test "at closing each agent gets a passage, and a charge or compensation" {
   with_server(() => {
     port = open_port()
     (aurora, borealis) = enter_pair(port)
-    wait(119m)
+    wait_until("04:59")
     expect port.ann.get(aurora).json_at("passage") == "null"
     expect history_of(port.ann.get(aurora)) == []
       and port.ann.get(port.round).int_at("revision") == 0
@@ -378,12 +378,12 @@ test "at closing each agent gets a passage, and a charge or compensation" {
     wait(2m)
     expect port.ann.get(port.round).json_at("is_closed") == "true"
     expect port.outcome_seen_by(port.center) == pair_outcome
-    expect port.outcome_seen_by(port.ann) == ["Aurora 13:00 50000"]
+    expect port.outcome_seen_by(port.ann) == ["Aurora 07:00 50000"]
     shown = port.bo.get(borealis)
-    expect shown.text_at("arrival_order_enters_at") == at("13:00")
-    expect shown.text_at("passage.leaves_at") == at("12:50")
+    expect shown.text_at("arrival_order_enters_at") == at("07:00")
+    expect shown.text_at("passage.leaves_at") == at("06:50")
     expect shown.int_at("passage.charge_cents") == 500_00
-    expect history_of(shown) == ["0 13:00 12:00 50000 0"]
+    expect history_of(shown) == ["0 07:00 06:00 50000 0"]
     expect port.center.get("{aurora}/cost").status() == 404
   })
 }
@@ -391,18 +391,18 @@ test "at closing each agent gets a passage, and a charge or compensation" {
 test "the highest cost doesn't move an emergency, a tide or a ship that stated nothing" {
   with_server(() => {
     port = open_port()
-    _ = state_cost(port.ann, port.enter("Rescue", "ann", "11:00", as_emergency), 0)
-    _ = state_cost(port.ann, port.enter("Deep", "ann", "09:00", on_tides([("12:00", "14:00")])), 0)
-    _ = port.enter("Silent", "ann", "09:10")
-    _ = state_cost(port.ann, port.enter("Idle", "ann", "09:20"), 0)
-    _ = state_cost(port.bo, port.enter("Rich", "bo", "09:30"), 1_000_000_000)
+    _ = state_cost(port.ann, port.enter("Rescue", "ann", "05:00", as_emergency), 0)
+    _ = state_cost(port.ann, port.enter("Deep", "ann", "03:00", on_tides([("06:00", "08:00")])), 0)
+    _ = port.enter("Silent", "ann", "03:10")
+    _ = state_cost(port.ann, port.enter("Idle", "ann", "03:20"), 0)
+    _ = state_cost(port.bo, port.enter("Rich", "bo", "03:30"), 1_000_000_000)
     expect port.center.post("{port.round}/close", "").status() == 200
     expect port.outcome_seen_by(port.center) == [
-      "Rescue 12:00 0",
-      "Deep 13:00 0",
-      "Silent 14:00 0",
-      "Rich 15:00 -500000000",
-      "Idle 16:00 500000000",
+      "Rescue 06:00 0",
+      "Deep 07:00 0",
+      "Silent 08:00 0",
+      "Rich 09:00 -500000000",
+      "Idle 10:00 500000000",
     ]
   })
 }
@@ -418,13 +418,13 @@ test "only the center closes a round early, and then nothing changes it" {
       port.center.delete(port.round),
       port.center.delete(aurora),
       port.center.patch(aurora, `{"is_emergency":true}`),
-      port.try_enter("Late", "bo", "10:40"),
+      port.try_enter("Late", "bo", "04:40"),
       state_cost(port.ann, aurora, 1_000_00),
     ] {
       expect refused.status() == 409 and refused.text_at("error") == "closed"
     }
 
-    wait(3h)
+    wait_until("06:00")
     expect port.outcome_seen_by(port.center) == pair_outcome
   })
 }
@@ -433,9 +433,9 @@ test "rounds whose deadline passed while the server was down close when it's bac
   with_server(() => {
     port = open_port()
     _ = enter_pair(port)
-    empty = port.center.post("/rounds", new_round(at("10:00"), at("23:00"), at("23:30")))
+    empty = port.center.post("/rounds", new_round(at("04:00"), at("20:00"), at("20:30")))
     kill()
-    wait(150m)
+    wait_until("05:30")
     start([])
     wait(1s)
     expect port.outcome_seen_by(port.center) == pair_outcome
@@ -443,24 +443,24 @@ test "rounds whose deadline passed while the server was down close when it's bac
   })
 }
 
-// It's back at 12:30, too late for Aurora's time to be of use to anyone.
+// It's back at 06:30, too late for Aurora's time to be of use to anyone.
 test "a round that closes after it has begun trades only the times that are still to come" {
   with_server(() => {
     port = open_port()
     _ = enter_pair(port)
-    _ = state_cost(port.ann, port.enter("Corvus", "ann", "10:45"), 2_000_00)
+    _ = state_cost(port.ann, port.enter("Corvus", "ann", "04:45"), 2_000_00)
     kill()
-    wait(210m)
+    wait_until("06:30")
     start([])
     wait(1s)
     expect port.outcome_seen_by(port.center)
-      == ["Aurora 12:00 0", "Corvus 13:00 -145000", "Borealis 14:00 145000"]
+      == ["Aurora 06:00 0", "Corvus 07:00 -145000", "Borealis 08:00 145000"]
   })
 }
 
 // Under arrival order Aurora has 06:00, and each later ship costs more than the one ahead.
 fn rising_round(closes_at: Str) -> Port {
-  port = open_morning_port(closes_at)
+  port = open_port(closes_at)
   _ = state_cost(port.ann, port.enter("Aurora", "ann", "03:00"), 100_00)
   _ = state_cost(port.bo, port.enter("Borealis", "bo", "04:00"), 900_00)
   _ = state_cost(port.bo, port.enter("Cygnus", "bo", "05:00"), 1_900_00)
@@ -475,10 +475,10 @@ const after_aurora_entered: List<Text> = [
 
 test "a late closing doesn't sell the time of a ship that entered seconds ago" {
   with_server(() => {
-    port = rising_round(closes_at: "05:30:00")
-    port.wait_until("05:00:00")
+    port = rising_round(closes_at: "05:30")
+    wait_until("05:00")
     kill()
-    port.wait_until("06:00:50")
+    wait_until("06:00:50")
     start([])
     wait(1s)
     expect port.outcome_seen_by(port.center) == after_aurora_entered
@@ -487,8 +487,8 @@ test "a late closing doesn't sell the time of a ship that entered seconds ago" {
 
 test "a closing that's on time doesn't sell a minute that begins at the deadline" {
   with_server(() => {
-    port = rising_round(closes_at: "06:00:00")
-    port.wait_until("05:59:00")
+    port = rising_round(closes_at: "06:00")
+    wait_until("05:59")
     wait(61s)
     expect port.outcome_seen_by(port.center) == after_aurora_entered
   })
@@ -497,7 +497,7 @@ test "a closing that's on time doesn't sell a minute that begins at the deadline
 test "a closing a second before the round begins trades its first time" {
   with_server(() => {
     port = rising_round(closes_at: "05:59:59")
-    port.wait_until("05:59:00")
+    wait_until("05:59")
     wait(61s)
     expect port.outcome_seen_by(port.center)
       == ["Cygnus 06:00 -240000", "Borealis 07:00 90000", "Aurora 08:00 150000"]
@@ -519,7 +519,7 @@ test "a cost that races with closing counts if and only if it was accepted" {
 
     expect [replies[1].status(), replies[2].status()].sorted() == [200, 409]
     if replies[0].status() == 204 {
-      expect port.outcome_seen_by(port.center) == ["Borealis 12:00 -20000", "Aurora 13:00 20000"]
+      expect port.outcome_seen_by(port.center) == ["Borealis 06:00 -20000", "Aurora 07:00 20000"]
     } else {
       expect replies[0].status() == 409 and port.outcome_seen_by(port.center) == pair_outcome
     }
@@ -529,9 +529,9 @@ test "a cost that races with closing counts if and only if it was accepted" {
 test "of two ships entered at once for the only tide, one gets it" {
   with_server(() => {
     port = open_port()
-    tide = on_tides([("12:00", "13:00")])
+    tide = on_tides([("06:00", "07:00")])
     statuses = simulate(only: [], () => {
-      tasks.map_index(2, i => port.try_enter("Deep {i}", "ann", "10:00", tide).status())
+      tasks.map_index(2, i => port.try_enter("Deep {i}", "ann", "04:00", tide).status())
     })
 
     expect statuses.sorted() == [201, 409] and port.queue_seen_by(port.center).size == 1
@@ -544,7 +544,7 @@ test "whatever fails around the deadline, the round closes with every accepted c
   with_server(() => {
     port = open_port()
     (_, borealis) = enter_pair(port)
-    wait(119m)
+    wait_until("04:59")
     reply = simulate(() => {
       sent = state_cost(port.bo, borealis, 300_00)
       wait(65s)
@@ -556,7 +556,7 @@ test "whatever fails around the deadline, the round closes with every accepted c
     cost = port.bo.get("{borealis}/cost").int_at("cents_per_hour")
     if reply.end is :status(204) { expect cost == 300_00 }
     cents = (cost + 100_00) / 2
-    outcome: List<Text> = ["Borealis 12:00 -{cents}", "Aurora 13:00 {cents}"]
+    outcome: List<Text> = ["Borealis 06:00 -{cents}", "Aurora 07:00 {cents}"]
     expect port.outcome_seen_by(port.center) == outcome
     power_loss()
     start([])
@@ -568,14 +568,14 @@ test "a ship is entered once for each idempotency key" {
   with_server(() => {
     port = open_port()
     retrying = Port { ..port, center: port.center.with_header("idempotency-key", "k") }
-    expect retrying.enter("Aurora", "ann", "10:00") == retrying.enter("Aurora", "ann", "10:00")
+    expect retrying.enter("Aurora", "ann", "04:00") == retrying.enter("Aurora", "ann", "04:00")
     expect port.queue_seen_by(port.center).size == 1
   })
 }
 
 // The round in README.md, still open. Returns it, and the paths of Aurora and Borealis.
 fn example_round() -> (Port, Text, Text) {
-  port = open_morning_port()
+  port = open_port()
   aurora = port.enter("Aurora", "ann", "03:00")
   borealis = port.enter("Borealis", "bo", "04:00", on_tides([("05:30", "09:00")]))
   expect state_cost(port.ann, aurora, 100_00).status() == 204
@@ -611,7 +611,7 @@ test "a new emergency goes first, and the others make room unpaid" {
 
 test "ships that made room trade from their baselines" {
   with_server(() => {
-    port = open_morning_port()
+    port = open_port()
     (aurora, borealis) =
       (port.enter("Aurora", "ann", "06:00"), port.enter("Borealis", "bo", "07:00"))
     _ = state_cost(port.ann, aurora, 100_00)
@@ -628,7 +628,7 @@ test "ships that made room trade from their baselines" {
 
 test "a ship that needs its tide keeps it, and one that doesn't goes round it" {
   with_server(() => {
-    port = open_morning_port()
+    port = open_port()
     _ = port.enter("Aurora", "ann", "03:00")
     borealis = port.enter("Borealis", "bo", "03:00", on_tides([("07:00", "08:00")]))
     port.close()
@@ -642,7 +642,7 @@ test "a ship that needs its tide keeps it, and one that doesn't goes round it" {
 test "making room goes first to the ship whose present tide ends soonest" {
   tides = each(on_tides([("07:00", "08:00")]), on_tides([("07:00", "08:00"), ("18:00", "20:00")]))
   with_server(() => {
-    port = open_morning_port()
+    port = open_port()
     _ = port.enter("Aurora", "ann", "03:00", on_tides([("06:00", "12:00")]))
     borealis = port.enter("Borealis", "bo", "04:00", tides)
     port.close()
@@ -664,7 +664,7 @@ test "making room favors a tide only if it ends before the round does" {
   )
 
   with_server(() => {
-    port = open_morning_port()
+    port = open_port()
     _ = port.enter("Aurora", "ann", "03:00")
     _ = port.enter("Borealis", "bo", "04:00", tides)
     port.close()
@@ -704,11 +704,11 @@ test "emergencies keep their times and amounts, and a ship with no tide left is 
 }
 
 test "a ship that has entered keeps its time, and can't be declared an emergency" {
-  past_six = each(0m, 20m)
+  now = each("06:00", "06:20")
   with_server(() => {
     (port, _, borealis) = example_round()
     port.close()
-    wait(21h + past_six)
+    wait_until(now)
     expect conflict_in(port.declare(borealis)) == "not_waiting"
     expect history_of(port.try_emergency("Mercy", "ann", "06:10")) == ["1 07:00 07:00 0 0"]
     expect port.outcome_seen_by(port.center)
@@ -718,7 +718,7 @@ test "a ship that has entered keeps its time, and can't be declared an emergency
 
 test "a declared ship goes first, and only those that it passes are moved" {
   with_server(() => {
-    port = open_morning_port()
+    port = open_port()
     _ = port.enter("Aurora", "ann", "03:00")
     (borealis, cygnus) =
       (port.enter("Borealis", "bo", "04:00"), port.enter("Cygnus", "bo", "05:00"))
@@ -732,7 +732,7 @@ test "a declared ship goes first, and only those that it passes are moved" {
 
 test "held-over ships are listed as they were entered, and only an emergency gets a time again" {
   with_server(() => {
-    port = open_morning_port().allowing_hold_overs()
+    port = open_port().allowing_hold_overs()
     deep = port.enter("Deep", "ann", "04:00", on_tides([("07:00", "08:00")]))
     _ = port.enter("Deeper", "bo", "03:00", on_tides([("06:00", "07:00")]))
     late = port.enter("Late", "bo", "19:00")
@@ -754,7 +754,7 @@ test "held-over ships are listed as they were entered, and only an emergency get
 
 // Closing gives Borealis 06:00 for $500, and Aurora 07:00. Neither needs a tide.
 fn traded_round() -> Port {
-  port = open_morning_port()
+  port = open_port()
   _ = state_cost(port.ann, port.enter("Aurora", "ann", "03:00"), 100_00)
   _ = state_cost(port.bo, port.enter("Borealis", "bo", "04:00"), 900_00)
   port.close()
@@ -796,7 +796,7 @@ test "the center may allow hold-overs, and ships already held over need no leave
 
 test "a declared emergency holds nobody over unless that's allowed" {
   with_server(() => {
-    port = open_morning_port()
+    port = open_port()
     _ = port.enter("Aurora", "ann", "03:00", on_tides([("06:00", "07:00")]))
     borealis = port.enter("Borealis", "bo", "04:00")
     port.close()
@@ -856,8 +856,7 @@ test "a round takes 20 revisions" {
     (port, aurora, _) = example_round()
     port.close()
     for number in 1..=21 {
-      body = new_ship("Tug {number}", "ann", "10:00").replace(":50", ":5").replace("03-01", "03-02")
-      reply = port.center.post("{port.round}/emergencies", body)
+      reply = port.try_emergency("Tug {number}", "ann", "10:00", minutes: 5)
       expect if number <= 20 {
         reply.status() == 201
       } else {
@@ -948,7 +947,7 @@ test "whatever fails, a revision is saved whole or not at all" {
 // Ann's Aurora and then Bo's Borealis were entered, and both arrive at 03:00. Returns the port, a
 // third agent called Cy, and the two paths.
 fn tied_round() -> (Port, TestClient, Text, Text) {
-  port = open_morning_port()
+  port = open_port()
   (aurora, borealis) = (port.enter("Aurora", "ann", "03:00"), port.enter("Borealis", "bo", "03:00"))
   (port, sign_up("cy"), aurora, borealis)
 }
@@ -1012,7 +1011,7 @@ test "a refused handover saves nothing" {
     for agent in [port.ann, cy] { expect agent.patch(aurora, `{"agent":"cy"}`).status() == 403 }
     expect port.ann.get(aurora).body == entered and port.queue_seen_by(cy) == []
 
-    wait(20h)
+    wait_until("05:00")
     expect conflict_in(port.hand_over(aurora, "cy")) == "closed"
   })
 }
@@ -1038,8 +1037,8 @@ test "a ship may be handed to its present agent, or back to a former one" {
 test "a handover keeps a ship's tides and priority, and a later amendment keeps its new agent" {
   with_server(() => {
     port = open_port()
-    tides = on_tides([("15:00", "16:00"), ("20:00", "21:00")])
-    deep = port.enter("Deep", "ann", "10:00", tides + as_emergency)
+    tides = on_tides([("09:00", "10:00"), ("14:00", "15:00")])
+    deep = port.enter("Deep", "ann", "04:00", tides + as_emergency)
     entered = port.ann.get(deep).body
     expect port.hand_over(deep, "bo").body == entered.replace(`"ann"`, `"bo"`)
     expect port.center.patch(deep, `{"name":"Deeper"}`).text_at("agent") == "bo"
@@ -1066,9 +1065,9 @@ test "a former agent's cost is neither shown to the new one nor used for their s
     }
 
     port.close()
-    expect port.outcome_seen_by(cy) == ["Aurora 12:00 0"]
-    _ = port.try_emergency("Mercy", "bo", "11:00")
-    expect port.outcome_seen_by(cy) == ["Aurora 13:00 0"]
+    expect port.outcome_seen_by(cy) == ["Aurora 06:00 0"]
+    _ = port.try_emergency("Mercy", "bo", "05:00")
+    expect port.outcome_seen_by(cy) == ["Aurora 07:00 0"]
   })
 }
 
@@ -1098,7 +1097,7 @@ test "a full disk doesn't tell a new agent whether the former one stated a cost"
   (has_ann_stated, has_bo_stated) = (each(false, true), each(false, true))
   with_server(() => {
     port = open_port()
-    aurora = port.enter("Aurora", "ann", "10:00")
+    aurora = port.enter("Aurora", "ann", "04:00")
     if has_ann_stated { _ = state_cost(port.ann, aurora, 100_00) }
     _ = port.hand_over(aurora, "bo")
     if has_bo_stated { _ = state_cost(port.bo, aurora, 900_00) }
@@ -1132,10 +1131,10 @@ test "a handover that races with closing counts if and only if it was accepted" 
 
     expect statuses[3] == 200
     outcome = match statuses[..3] {
-      [200, 204, 204 | 404] => "Aurora 13:00 70000"
-      [200, 404 | 409, 204 | 404] => "Aurora 12:00 0"
-      [409, 404, 204] => "Aurora 13:00 60000"
-      [409, 404, 409] => "Aurora 13:00 50000"
+      [200, 204, 204 | 404] => "Aurora 07:00 70000"
+      [200, 404 | 409, 204 | 404] => "Aurora 06:00 0"
+      [409, 404, 204] => "Aurora 07:00 60000"
+      [409, 404, 409] => "Aurora 07:00 50000"
       else => panic("no order of the requests gives {statuses}")
     }
 
@@ -1149,8 +1148,8 @@ test "a handover that races with closing counts if and only if it was accepted" 
 test "nobody else can tell whether Ann has stated a cost" {
   two_worlds.run(with_server, worlds => {
     port = open_port()
-    ship = port.enter("Aurora", "ann", "10:00")
-    _ = port.enter("Borealis", "bo", "10:30")
+    ship = port.enter("Aurora", "ann", "04:00")
+    _ = port.enter("Borealis", "bo", "04:30")
     _ = worlds.secretly(
       owner: port.ann,
       outsiders: [port.center, port.bo, anonymous()],
@@ -1165,8 +1164,8 @@ test "neither a new agent nor the center can tell whether the former one stated 
   is_closed = each(false, true)
   two_worlds.run(with_server, worlds => {
     (port, cy) = (open_port(), sign_up("cy"))
-    aurora = port.enter("Aurora", "ann", "10:00")
-    _ = state_cost(port.bo, port.enter("Borealis", "bo", "10:30"), 900_00)
+    aurora = port.enter("Aurora", "ann", "04:00")
+    _ = state_cost(port.bo, port.enter("Borealis", "bo", "04:30"), 900_00)
     _ = worlds.secretly(
       owner: port.ann,
       outsiders: [port.center, port.bo, cy],
@@ -1185,7 +1184,7 @@ test "neither a new agent nor the center can tell whether the former one stated 
 test "an agent who gets a ship back can't tell whether a cost was stated for it meanwhile" {
   two_worlds.run(with_server, worlds => {
     port = open_port()
-    aurora = port.enter("Aurora", "ann", "10:00")
+    aurora = port.enter("Aurora", "ann", "04:00")
     _ = state_cost(port.ann, aurora, 100_00)
     _ = port.hand_over(aurora, "bo")
     _ = worlds.secretly(
@@ -1217,7 +1216,7 @@ fn hide_cost(edit worlds: Worlds, port: Port, costs: (Int, Int), outsiders: [Tes
 fn try_closed_writes(client: TestClient, round: Str, ship: Str) {
   for reply in [
     client.post("{round}/close", ""),
-    client.post("{round}/emergencies", new_ship("Too late", "ann", "22:01")),
+    client.post("{round}/emergencies", new_ship("Too late", "ann", "19:01")),
     client.patch(ship, `{"passage_minutes":40}`),
     client.delete("{ship}/cost"),
     client.delete(ship),
@@ -1235,7 +1234,7 @@ test "before closing, nobody can tell a cost that would trade places from one th
       aurora = hide_cost(edit worlds, port, (100_00, 2_000_00), [port.center, port.bo, anonymous()])
       for (client, status) in [(port.center, 409), (port.bo, 403), (anonymous(), 401)] {
         outsider = Port { ..port, center: client }
-        expect outsider.try_emergency("Mercy", "bo", "11:00").status() == status
+        expect outsider.try_emergency("Mercy", "bo", "05:00").status() == status
         expect outsider.declare(aurora).status() == status
       }
     },
@@ -1251,8 +1250,8 @@ test "after closing, nobody can tell two costs apart that gave the same times an
   two_worlds.run(with_server, worlds => {
     port = open_port()
     aurora = hide_cost(edit worlds, port, costs, [port.center, port.bo, anonymous()])
-    wait(121m)
-    kept: List<Text> = ["Aurora 12:00 0", "Borealis 13:00 0"]
+    wait_until("05:01")
+    kept: List<Text> = ["Aurora 06:00 0", "Borealis 07:00 0"]
     expect port.outcome_seen_by(port.center) == if costs.0 == 99_99 { pair_outcome } else { kept }
     for client in [port.center, port.bo] { try_closed_writes(client, port.round, aurora) }
   })
@@ -1261,10 +1260,10 @@ test "after closing, nobody can tell two costs apart that gave the same times an
 test "after closing, an agent whose ship had no part in an exchange can't tell that it was made" {
   two_worlds.run(with_server, worlds => {
     (port, cy) = (open_port(), sign_up("cy"))
-    _ = state_cost(cy, port.enter("Corvus", "cy", "10:45"), 50_00)
+    _ = state_cost(cy, port.enter("Corvus", "cy", "04:45"), 50_00)
     aurora = hide_cost(edit worlds, port, (100_00, 2_000_00), [cy, anonymous()])
-    wait(121m)
-    expect port.outcome_seen_by(cy) == ["Corvus 14:00 0"]
+    wait_until("05:01")
+    expect port.outcome_seen_by(cy) == ["Corvus 08:00 0"]
     try_closed_writes(cy, port.round, aurora)
     expect cy.post("{aurora}/emergency", "").status() == 403
   })
@@ -1277,17 +1276,17 @@ test "a revision gives away no more of a cost than its times and amounts do" {
     port = open_port()
     aurora = hide_cost(edit worlds, port, (950_00, 2_000_00), [port.center, port.bo, anonymous()])
     port.close()
-    expect port.try_emergency("Mercy", "bo", "11:00").status() == 201
+    expect port.try_emergency("Mercy", "bo", "05:00").status() == 201
     expect port.declare(aurora).status() == 200
     expect port.outcome_seen_by(port.center)
-      == ["Mercy 12:00 0", "Aurora 13:00 0", "Borealis 14:00 0"]
+      == ["Mercy 06:00 0", "Aurora 07:00 0", "Borealis 08:00 0"]
     for client in [port.center, port.bo] { try_closed_writes(client, port.round, aurora) }
   })
 }
 
 // Closes a round on this day with a ship of the agent's, and revises it by each route.
 fn set_up_revised_round(center: TestClient, name: Str, day: Str) {
-  terms = new_round("{day}T00:00:00Z", "{day}T01:00:00Z", "{day}T23:00:00Z")
+  terms = new_round(at("00:00", day), at("01:00", day), at("23:00", day))
   round = "/rounds/{center.post("/rounds", terms).text_at("id")}"
   ids = ["moon", "comet"].map(word => {
     body = new_ship("{name} {word}", name, "10:00", `,"is_emergency":false`)
@@ -1295,7 +1294,7 @@ fn set_up_revised_round(center: TestClient, name: Str, day: Str) {
   })
 
   _ = center.post("{round}/close", "")
-  tides = on_tides([("01:00", "05:00"), ("14:00", "17:00")]).replace("2027-03-01", day)
+  tides = on_tides([("01:00", "05:00"), ("14:00", "17:00")], day)
   _ = center.post("{round}/emergencies", new_ship("{name} rescue", name, "10:00", tides))
   _ = center.post("{round}/ships/{ids[1]}/emergency", "")
 }
@@ -1303,19 +1302,21 @@ fn set_up_revised_round(center: TestClient, name: Str, day: Str) {
 // A customer is one agent, who has a ship in an open round, and some in a revised one.
 fn set_up_customer(name: Str) -> Customer {
   (agent, spare, center) = (sign_up(name), log_in(name), log_in("center"))
-  day = "2027-03-1{center.get("/rounds").int_at("rounds.size")}"
-  terms = new_round("{day}T00:00:00Z", "{day}T01:00:00Z", "{day}T23:00:00Z")
+  number = center.get("/rounds").int_at("rounds.size")
+  day = "2027-03-1{number}"
+  terms = new_round(at("00:00", day), at("01:00", day), at("23:00", day))
   ships = "/rounds/{center.post("/rounds", terms).text_at("id")}/ships"
-  tides = on_tides([("02:00", "05:00"), ("14:00", "17:00")]).replace("2027-03-01", day)
+  tides = on_tides([("02:00", "05:00"), ("14:00", "17:00")], day)
   ship = center.post(ships, new_ship("{name} star", name, "10:00", tides))
   path = "{ships}/{ship.text_at("id")}"
   _ = center.patch(path, `{"agent":"` + name + `","passage_minutes":45` + tides + "}")
   _ = state_cost(agent, path, 12_000)
 
-  set_up_revised_round(center, name, day.replace("-03-", "-04-"))
+  set_up_revised_round(center, name, "2027-04-1{number}")
 
-  // This leaves a free day, on which the tests can open a round of their own.
-  _ = center.delete("/rounds/{open_round(center).text_at("id")}")
+  // This leaves a free day, on which the tests can open a round of their own that soon closes.
+  free = new_round(at("11:00", day: "2027-03-01"), at("06:00"), at("20:00"))
+  _ = center.delete("/rounds/{center.post("/rounds", free).text_at("id")}")
   Customer {
     people: [agent],
     staff: [center],

@@ -22,8 +22,19 @@ pub fn sign_up(name: Str) -> TestClient { signed_in("/join", name) }
 
 pub fn log_in(name: Str) -> TestClient { signed_in("/login", name) }
 
-// A time on the scene's first day, such as "12:30", as the server writes it.
-pub fn at(clock: Str) -> Text { "2027-03-01T{clock}:00.000Z" }
+// The standard round is on the day after a scene starts.
+const round_day = "2027-03-02"
+
+// A time such as "06:30" or "06:30:15", as the server writes it.
+pub fn at(clock: Str, day: Str = round_day) -> Text {
+  seconds = if clock.count(":") == 1 { ":00" } else { "" }
+  "{day}T{clock}{seconds}.000Z"
+}
+
+pub fn wait_until(clock: Str) {
+  moment = time.parse(at(clock)) else panic("that isn't a time")
+  wait(moment - Clock.now() + 1ms)  // `wait` drops a part of a millisecond.
+}
 
 pub fn new_round(closes_at: Str, starts_at: Str, ends_at: Str, gap_minutes: Int = 10) -> Text {
   json.object()
@@ -34,9 +45,9 @@ pub fn new_round(closes_at: Str, starts_at: Str, ends_at: Str, gap_minutes: Int 
     .finish()
 }
 
-// Opens a round that closes at 11:00 and runs from 12:00 to 23:00, with gaps of 10 minutes.
-pub fn open_round(center: TestClient) -> Reply {
-  center.post("/rounds", new_round(at("11:00"), at("12:00"), at("23:00")))
+// Opens the standard round, which begins at 06:00 and has gaps of 10 minutes.
+pub fn open_round(center: TestClient, closes_at: Str = "05:00", ends_at: Str = "20:00") -> Reply {
+  center.post("/rounds", new_round(at(closes_at), at("06:00"), at(ends_at)))
 }
 
 // `more` is further members of the body, each after a comma.
@@ -55,47 +66,23 @@ pub fn new_ship(name: Str, agent: Str, arrives: Str, more: Str = "", minutes: In
 
 pub const as_emergency = `,"is_emergency":true`
 
-pub fn on_tides(tides: [(Str, Str)]) -> Text {
+pub fn on_tides(tides: [(Str, Str)], day: Str = round_day) -> Text {
   windows = tides.map(
-    ((from, until)) => json.object().put("from", at(from)).put("until", at(until)).finish()
+    ((from, until)) => json.object()
+      .put("from", at(from, day))
+      .put("until", at(until, day))
+      .finish()
   )
   `,"tide_windows":[` + windows.join(",") + "]"
 }
 
-const first_day = "2027-03-01"
+// The standard round's path, its center and two agents. The emergency routes are sent the `query`.
+pub data Port { center: TestClient, ann: TestClient, bo: TestClient, round: Text, query: Text = "" }
 
-// A round, its path and day, and two agents. The emergency routes are sent the `query`.
-pub data Port {
-  center: TestClient,
-  ann: TestClient,
-  bo: TestClient,
-  round: Text,
-  day: Text = first_day,
-  query: Text = "",
-}
-
-pub fn open_port() -> Port {
+pub fn open_port(closes_at: Str = "05:00", ends_at: Str = "20:00") -> Port {
   center = log_in("center")
-  Port {
-    center,
-    ann: sign_up("ann"),
-    bo: sign_up("bo"),
-    round: "/rounds/{open_round(center).text_at("id")}",
-  }
-}
-
-// Its round runs from 06:00 to 20:00 on the next day, with gaps of 10 minutes.
-pub fn open_morning_port(closes_at: Str = "05:00:00") -> Port {
-  (center, day) = (log_in("center"), "2027-03-02")
-  terms = new_round("{day}T{closes_at}Z", at("06:00"), at("20:00")).replace(first_day, day)
-  round = "/rounds/{center.post("/rounds", terms).text_at("id")}"
-  Port { center, ann: sign_up("ann"), bo: sign_up("bo"), round, day }
-}
-
-// Waits for a time on the round's day, such as "06:00:50".
-pub fn Port.wait_until(self, clock: Str) {
-  moment = time.parse("{@day}T{clock}Z") else panic("that isn't a time")
-  wait(moment - Clock.now())
+  round = "/rounds/{open_round(center, closes_at, ends_at).text_at("id")}"
+  Port { center, ann: sign_up("ann"), bo: sign_up("bo"), round }
 }
 
 pub fn Port.close(self) { expect @center.post("{@round}/close", "").status() == 200 }
@@ -103,7 +90,7 @@ pub fn Port.close(self) { expect @center.post("{@round}/close", "").status() == 
 pub fn Port.revision(self) -> Int { @center.get(@round).int_at("revision") }
 
 pub fn Port.try_enter(self, name: Str, agent: Str, arrives: Str, more: Str = "") -> Reply {
-  @center.post("{@round}/ships", new_ship(name, agent, arrives, more).replace(first_day, @day))
+  @center.post("{@round}/ships", new_ship(name, agent, arrives, more))
 }
 
 pub fn Port.with_query(self, query: Str) -> Port { Port { ..self, query: "?{query}" } }
@@ -118,8 +105,7 @@ pub fn Port.try_emergency(
   more: Str = "",
   minutes: Int = 50,
 ) -> Reply {
-  body = new_ship(name, agent, arrives, more, minutes).replace(first_day, @day)
-  @center.post("{@round}/emergencies{@query}", body)
+  @center.post("{@round}/emergencies{@query}", new_ship(name, agent, arrives, more, minutes))
 }
 
 pub fn Port.hand_over(self, ship: Str, agent: Str) -> Reply {
@@ -133,7 +119,7 @@ pub fn Port.enter(self, name: Str, agent: Str, arrives: Str, more: Str = "") -> 
   "{@round}/ships/{@try_enter(name, agent, arrives, more).text_at("id")}"
 }
 
-// Each ship's name and its time under arrival order, as in "Aurora 12:00".
+// Each ship's name and its time under arrival order, as in "Aurora 06:00".
 pub fn Port.queue_seen_by(self, client: TestClient) -> List<Text> {
   reply = client.get("{@round}/ships")
   List.filled_by(reply.int_at("ships.size"), i => {
@@ -145,7 +131,7 @@ pub fn state_cost(agent: TestClient, ship: Str, cents_per_hour: Int) -> Reply {
   agent.put("{ship}/cost", json.object().put("cents_per_hour", cents_per_hour).finish())
 }
 
-// Each ship's name, time of entry, and compensation less its charge, as in "Aurora 12:00 -500".
+// Each ship's name, time of entry, and compensation less its charge, as in "Aurora 06:00 -500".
 pub fn Port.outcome_seen_by(self, client: TestClient) -> List<Text> {
   reply = client.get("{@round}/ships")
   List.filled_by(reply.int_at("ships.size"), i => {
@@ -155,12 +141,12 @@ pub fn Port.outcome_seen_by(self, client: TestClient) -> List<Text> {
   })
 }
 
-// A time as in "12:30", or "null".
+// A time as in "06:30", or "null".
 pub fn clock_at(reply: Reply, path: Str) -> Text {
   if reply.json_at(path) == "null" { "null" } else { reply.text_at(path)[11..16] }
 }
 
-// Each item's revision, baseline, entry, charge and compensation, as in "0 13:00 12:00 500 0".
+// Each item's revision, baseline, entry, charge and compensation, as in "0 07:00 06:00 500 0".
 pub fn history_of(ship: Reply) -> List<Text> {
   List.filled_by(ship.int_at("history.size"), i => {
     item = "history.{i}"
