@@ -6,7 +6,8 @@ import server/scenarios { Reply, TestClient, anonymous, kill, power_loss, start,
 import server/two_worlds { Worlds }
 import ./scenes {
   Port, as_emergency, at, center_named, center_settings, history_of, log_in, new_round, new_ship,
-  on_tides, open_port, open_round, send_password, sign_up, state_cost, wait_until,
+  on_tides, open_port, open_round, send_password, sign_up, pair_outcome, state_cost, traded_round,
+  wait_until,
 }
 
 with scenarios
@@ -355,21 +356,10 @@ test "neither the center nor another agent can read or change a cost" {
   })
 }
 
-// Ann's ship is an hour ahead of Bo's, and an hour costs her $100 and him $900. Returns their
-// paths.
-fn enter_pair(port: Port) -> (Text, Text) {
-  (aurora, borealis) = (port.enter("Aurora", "ann", "04:00"), port.enter("Borealis", "bo", "04:30"))
-  expect state_cost(port.ann, aurora, 100_00).status() == 204
-  expect state_cost(port.bo, borealis, 900_00).status() == 204
-  (aurora, borealis)
-}
-
-const pair_outcome: List<Text> = ["Borealis 06:00 -50000", "Aurora 07:00 50000"]
-
 test "at closing each agent gets a passage, and a charge or compensation" {
   with_server(() => {
     port = open_port()
-    (aurora, borealis) = enter_pair(port)
+    (aurora, borealis) = port.enter_pair()
     wait_until("04:59")
     expect port.ann.get(aurora).json_at("passage") == "null"
     expect history_of(port.ann.get(aurora)) == []
@@ -410,7 +400,7 @@ test "the highest cost doesn't move an emergency, a tide or a ship that stated n
 test "only the center closes a round early, and then nothing changes it" {
   with_server(() => {
     port = open_port()
-    (aurora, _) = enter_pair(port)
+    (aurora, _) = port.enter_pair()
     expect port.bo.post("{port.round}/close", "").status() == 403
     expect port.center.post("{port.round}/close", "").json_at("is_closed") == "true"
     for refused in [
@@ -432,7 +422,7 @@ test "only the center closes a round early, and then nothing changes it" {
 test "rounds whose deadline passed while the server was down close when it's back" {
   with_server(() => {
     port = open_port()
-    _ = enter_pair(port)
+    _ = port.enter_pair()
     empty = port.center.post("/rounds", new_round(at("04:00"), at("20:00"), at("20:30")))
     kill()
     wait_until("05:30")
@@ -447,7 +437,7 @@ test "rounds whose deadline passed while the server was down close when it's bac
 test "a round that closes after it has begun trades only the times that are still to come" {
   with_server(() => {
     port = open_port()
-    _ = enter_pair(port)
+    _ = port.enter_pair()
     _ = state_cost(port.ann, port.enter("Corvus", "ann", "04:45"), 2_000_00)
     kill()
     wait_until("06:30")
@@ -459,12 +449,9 @@ test "a round that closes after it has begun trades only the times that are stil
 }
 
 // Under arrival order Aurora has 06:00, and each later ship costs more than the one ahead.
-fn rising_round(closes_at: Str) -> Port {
-  port = open_port(closes_at)
-  _ = state_cost(port.ann, port.enter("Aurora", "ann", "03:00"), 100_00)
-  _ = state_cost(port.bo, port.enter("Borealis", "bo", "04:00"), 900_00)
-  _ = state_cost(port.bo, port.enter("Cygnus", "bo", "05:00"), 1_900_00)
-  port
+fn enter_trio(port: Port) {
+  _ = port.enter_pair()
+  expect state_cost(port.bo, port.enter("Cygnus", "bo", "05:00"), 1_900_00).status() == 204
 }
 
 const after_aurora_entered: List<Text> = [
@@ -475,7 +462,8 @@ const after_aurora_entered: List<Text> = [
 
 test "a late closing doesn't sell the time of a ship that entered seconds ago" {
   with_server(() => {
-    port = rising_round(closes_at: "05:30")
+    port = open_port(closes_at: "05:30")
+    enter_trio(port)
     wait_until("05:00")
     kill()
     wait_until("06:00:50")
@@ -487,7 +475,8 @@ test "a late closing doesn't sell the time of a ship that entered seconds ago" {
 
 test "a closing that's on time doesn't sell a minute that begins at the deadline" {
   with_server(() => {
-    port = rising_round(closes_at: "06:00")
+    port = open_port(closes_at: "06:00")
+    enter_trio(port)
     wait_until("05:59")
     wait(61s)
     expect port.outcome_seen_by(port.center) == after_aurora_entered
@@ -496,7 +485,8 @@ test "a closing that's on time doesn't sell a minute that begins at the deadline
 
 test "a closing a second before the round begins trades its first time" {
   with_server(() => {
-    port = rising_round(closes_at: "05:59:59")
+    port = open_port(closes_at: "05:59:59")
+    enter_trio(port)
     wait_until("05:59")
     wait(61s)
     expect port.outcome_seen_by(port.center)
@@ -508,7 +498,7 @@ test "a closing a second before the round begins trades its first time" {
 test "a cost that races with closing counts if and only if it was accepted" {
   with_server(() => {
     port = open_port()
-    (_, borealis) = enter_pair(port)
+    (_, borealis) = port.enter_pair()
     replies = simulate(only: [], () => tasks.map_index(3, i => {
       if i == 0 {
         state_cost(port.bo, borealis, 300_00)
@@ -543,7 +533,7 @@ test "whatever fails around the deadline, the round closes with every accepted c
   set_time_limit(5m)
   with_server(() => {
     port = open_port()
-    (_, borealis) = enter_pair(port)
+    (_, borealis) = port.enter_pair()
     wait_until("04:59")
     reply = simulate(() => {
       sent = state_cost(port.bo, borealis, 300_00)
@@ -573,15 +563,8 @@ test "a ship is entered once for each idempotency key" {
   })
 }
 
-// The round in README.md, still open. Returns it, and the paths of Aurora and Borealis.
-fn example_round() -> (Port, Text, Text) {
-  port = open_port()
-  aurora = port.enter("Aurora", "ann", "03:00")
-  borealis = port.enter("Borealis", "bo", "04:00", on_tides([("05:30", "09:00")]))
-  expect state_cost(port.ann, aurora, 100_00).status() == 204
-  expect state_cost(port.bo, borealis, 900_00).status() == 204
-  (port, aurora, borealis)
-}
+// Borealis has this tide in README.md's example.
+const morning_tide = on_tides([("05:30", "09:00")])
 
 fn conflict_in(reply: Reply) -> Text {
   expect reply.status() == 409
@@ -590,8 +573,7 @@ fn conflict_in(reply: Reply) -> Text {
 
 test "a new emergency goes first, and the others make room unpaid" {
   with_server(() => {
-    (port, _, borealis) = example_round()
-    port.close()
+    (port, _, borealis) = traded_round(morning_tide)
     mercy = port.try_emergency("Mercy", "ann", "06:00")
     expect mercy.status() == 201 and mercy.json_at("is_emergency") == "true"
     expect history_of(mercy) == ["1 06:00 06:00 0 0"]
@@ -677,8 +659,7 @@ test "making room favors a tide only if it ends before the round does" {
 
 test "emergencies keep their times and amounts, and a ship with no tide left is held over" {
   with_server(() => {
-    (port, aurora, borealis) = example_round()
-    port.close()
+    (port, aurora, borealis) = traded_round(morning_tide)
     _ = port.try_emergency("Mercy", "ann", "06:00")
     declared = port.declare(aurora)
     expect declared.status() == 200 and declared.json_at("is_emergency") == "true"
@@ -706,8 +687,7 @@ test "emergencies keep their times and amounts, and a ship with no tide left is 
 test "a ship that has entered keeps its time, and can't be declared an emergency" {
   now = each("06:00", "06:20")
   with_server(() => {
-    (port, _, borealis) = example_round()
-    port.close()
+    (port, _, borealis) = traded_round(morning_tide)
     wait_until(now)
     expect conflict_in(port.declare(borealis)) == "not_waiting"
     expect history_of(port.try_emergency("Mercy", "ann", "06:10")) == ["1 07:00 07:00 0 0"]
@@ -752,16 +732,6 @@ test "held-over ships are listed as they were entered, and only an emergency get
   })
 }
 
-// Closing gives Borealis 06:00 for $500, and Aurora 07:00. Neither needs a tide.
-fn traded_round() -> Port {
-  port = open_port()
-  _ = state_cost(port.ann, port.enter("Aurora", "ann", "03:00"), 100_00)
-  _ = state_cost(port.bo, port.enter("Borealis", "bo", "04:00"), 900_00)
-  port.close()
-  expect port.outcome_seen_by(port.center) == ["Borealis 06:00 -50000", "Aurora 07:00 50000"]
-  port
-}
-
 fn would_hold_over(reply: Reply) -> Text {
   expect conflict_in(reply) == "would_hold_over"
   reply.text_at("ship")
@@ -769,7 +739,7 @@ fn would_hold_over(reply: Reply) -> Text {
 
 test "a mistyped emergency holds nobody over, and the right one is then taken" {
   with_server(() => {
-    port = traded_round()
+    (port, _, _) = traded_round()
     listed = port.center.get("{port.round}/ships").body
     for asked in [port, port.with_query("may_hold_over=false")] {
       expect would_hold_over(asked.try_emergency("Mercy", "ann", "06:00", minutes: 800))
@@ -785,7 +755,7 @@ test "a mistyped emergency holds nobody over, and the right one is then taken" {
 
 test "the center may allow hold-overs, and ships already held over need no leave again" {
   with_server(() => {
-    port = traded_round()
+    (port, _, _) = traded_round()
     mercy = port.allowing_hold_overs().try_emergency("Mercy", "ann", "06:00", minutes: 800)
     expect mercy.status() == 201
     expect port.try_emergency("Nadir", "ann", "06:00", minutes: 20).status() == 201
@@ -811,7 +781,7 @@ test "a declared emergency holds nobody over unless that's allowed" {
 
 test "may_hold_over is true or false, and nothing else allows a hold-over" {
   with_server(() => {
-    port = traded_round()
+    (port, _, _) = traded_round()
     for rest in ["", "=", "=1", "=on", "=TRUE", "=false&may_hold_over=true"] {
       asked = port.with_query("may_hold_over{rest}")
       expect asked.try_emergency("Mercy", "ann", "06:00", minutes: 800).status() == 400
@@ -824,7 +794,7 @@ test "may_hold_over is true or false, and nothing else allows a hold-over" {
 test "every other refusal comes before would_hold_over, with or without leave" {
   query = each("may_hold_over=false", "may_hold_over=true")
   with_server(() => {
-    port = traded_round().with_query(query)
+    port = traded_round().0.with_query(query)
     expect port.try_emergency("Mercy", "nobody", "06:00", minutes: 800).status() == 400
     expect conflict_in(port.try_emergency("Aurora", "ann", "06:00", minutes: 800))
       == "duplicate_ship"
@@ -841,7 +811,7 @@ test "every other refusal comes before would_hold_over, with or without leave" {
 // There's room for one of them, so whichever comes second would hold a ship over.
 test "of two emergencies at once, the one that would hold a ship over is refused" {
   with_server(() => {
-    port = traded_round()
+    (port, _, _) = traded_round()
     replies = simulate(only: [], () => {
       tasks.map_index(2, i => port.try_emergency("Tug {i}", "ann", "06:00", minutes: 380))
     })
@@ -853,8 +823,7 @@ test "of two emergencies at once, the one that would hold a ship over is refused
 
 test "a round takes 20 revisions" {
   with_server(() => {
-    (port, aurora, _) = example_round()
-    port.close()
+    (port, aurora, _) = traded_round(morning_tide)
     for number in 1..=21 {
       reply = port.try_emergency("Tug {number}", "ann", "10:00", minutes: 5)
       expect if number <= 20 {
@@ -872,7 +841,8 @@ test "a round takes 20 revisions" {
 
 test "a refused emergency changes nothing, and a repeated one makes one revision" {
   with_server(() => {
-    (port, aurora, _) = example_round()
+    port = open_port()
+    (aurora, _) = port.enter_pair(morning_tide)
     expect conflict_in(port.try_emergency("Mercy", "ann", "06:00")) == "not_closed"
     expect conflict_in(port.declare(aurora)) == "not_closed"
     port.close()
@@ -909,8 +879,7 @@ test "a refused emergency changes nothing, and a repeated one makes one revision
 
 test "of two declarations at once one is made, and a new emergency gets a revision of its own" {
   with_server(() => {
-    (port, aurora, _) = example_round()
-    port.close()
+    (port, aurora, _) = traded_round(morning_tide)
     statuses = simulate(only: [], () => tasks.map_index(3, i => {
       if i == 0 {
         port.try_emergency("Mercy", "bo", "06:00").status()
@@ -929,8 +898,7 @@ test "of two declarations at once one is made, and a new emergency gets a revisi
 test "whatever fails, a revision is saved whole or not at all" {
   set_time_limit(5m)
   with_server(() => {
-    (port, _, _) = example_round()
-    port.close()
+    (port, _, _) = traded_round(morning_tide)
     reply = simulate(() => port.try_emergency("Mercy", "ann", "06:00"))
     wait(1m)
     power_loss()
@@ -939,7 +907,7 @@ test "whatever fails, a revision is saved whole or not at all" {
       expect port.outcome_seen_by(port.center)
         == ["Mercy 06:00 0", "Borealis 07:00 -50000", "Aurora 08:00 50000"]
     } else {
-      expect port.outcome_seen_by(port.center) == ["Borealis 06:00 -50000", "Aurora 07:00 50000"]
+      expect port.outcome_seen_by(port.center) == pair_outcome
     }
   })
 }
@@ -965,7 +933,7 @@ test "a ship that's handed over keeps its id and place, and is the new agent's f
     expect state_cost(cy, aurora, 100_00).status() == 204
     expect state_cost(port.bo, borealis, 900_00).status() == 204
     port.close()
-    expect port.outcome_seen_by(port.center) == ["Borealis 06:00 -50000", "Aurora 07:00 50000"]
+    expect port.outcome_seen_by(port.center) == pair_outcome
     expect port.outcome_seen_by(cy) == ["Aurora 07:00 50000"]
     expect port.outcome_seen_by(port.ann) == []
 
@@ -1053,7 +1021,7 @@ fn cost_seen_by(agent: TestClient, ship: Str) -> Text {
 test "a former agent's cost is neither shown to the new one nor used for their ship" {
   with_server(() => {
     (port, cy) = (open_port(), sign_up("cy"))
-    (aurora, _) = enter_pair(port)
+    (aurora, _) = port.enter_pair()
     expect port.hand_over(aurora, "cy").status() == 200
     expect cost_seen_by(cy, aurora) == "null"
     for reply in [
@@ -1074,7 +1042,7 @@ test "a former agent's cost is neither shown to the new one nor used for their s
 test "no handover, and nothing that another agent does, changes the cost that Ann stated" {
   with_server(() => {
     (port, cy) = (open_port(), sign_up("cy"))
-    (aurora, _) = enter_pair(port)
+    (aurora, _) = port.enter_pair()
     expect port.hand_over(aurora, "ANN").status() == 200
     expect port.center.patch(aurora, `{"agent":"cy","name":"Borealis"}`).status() == 409
     expect cost_seen_by(port.ann, aurora) == "10000"
@@ -1111,7 +1079,7 @@ test "a ship that two agents stated costs for can be withdrawn, or its round can
   is_canceled = each(false, true)
   with_server(() => {
     port = open_port()
-    (aurora, _) = enter_pair(port)
+    (aurora, _) = port.enter_pair()
     _ = port.hand_over(aurora, "bo")
     expect state_cost(port.bo, aurora, 500).status() == 204
     expect port.center.delete(if is_canceled { port.round } else { aurora }).status() == 204
@@ -1121,7 +1089,7 @@ test "a ship that two agents stated costs for can be withdrawn, or its round can
 test "a handover that races with closing counts if and only if it was accepted" {
   with_server(() => {
     (port, cy) = (open_port(), sign_up("cy"))
-    (aurora, _) = enter_pair(port)
+    (aurora, _) = port.enter_pair()
     statuses = simulate(only: [], () => tasks.map_index(4, i => match i {
       0 => port.hand_over(aurora, "cy").status()
       1 => state_cost(cy, aurora, 500_00).status()
@@ -1201,7 +1169,7 @@ test "an agent who gets a ship back can't tell whether a cost was stated for it 
 // Ann's ship is an hour ahead of Bo's, and an hour costs him $900. Her cost is the first of these
 // in one world, and the second in the other. Returns her ship's path.
 fn hide_cost(edit worlds: Worlds, port: Port, costs: (Int, Int), outsiders: [TestClient]) -> Text {
-  (aurora, _) = enter_pair(port)
+  (aurora, _) = port.enter_pair()
   _ = worlds.secretly_either(
     owner: port.ann,
     outsiders,

@@ -1,12 +1,8 @@
 import server/saved_state
 import ./closing
 import ./fleets { emergency, model_allows, on_time, ship, Sketch, Small, strait }
-import ./state { Entry, Round }
+import ./state { put_ship, Round }
 import ./timetable { Ship, Window }
-
-fn put_ship(edit state: State, id: Str, take each: Ship) {
-  state.ships.put(("r", id), Entry { name: id, agent_id: "ann", agent_name: "ann", ship: each })
-}
 
 fn stored_ship(state: State, id: Str) -> Ship {
   state.ships.get(("r", id))?.ship else panic("the ship is stored")

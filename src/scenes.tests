@@ -131,6 +131,28 @@ pub fn state_cost(agent: TestClient, ship: Str, cents_per_hour: Int) -> Reply {
   agent.put("{ship}/cost", json.object().put("cents_per_hour", cents_per_hour).finish())
 }
 
+// Enters Ann's Aurora at 03:00 and Bo's Borealis, which may have `tides`, at 04:00. An hour costs
+// her $100 and him $900. Returns their paths.
+pub fn Port.enter_pair(self, tides: Str = "") -> (Text, Text) {
+  aurora = @enter("Aurora", "ann", "03:00")
+  borealis = @enter("Borealis", "bo", "04:00", tides)
+  expect state_cost(@ann, aurora, 100_00).status() == 204
+  expect state_cost(@bo, borealis, 900_00).status() == 204
+  (aurora, borealis)
+}
+
+// At closing the pair trade places, and Borealis pays $500.
+pub const pair_outcome: List<Text> = ["Borealis 06:00 -50000", "Aurora 07:00 50000"]
+
+// The standard round, closed with the pair in it. Also returns their paths.
+pub fn traded_round(tides: Str = "") -> (Port, Text, Text) {
+  port = open_port()
+  (aurora, borealis) = port.enter_pair(tides)
+  port.close()
+  expect port.outcome_seen_by(port.center) == pair_outcome
+  (port, aurora, borealis)
+}
+
 // Each ship's name, time of entry, and compensation less its charge, as in "Aurora 06:00 -500".
 pub fn Port.outcome_seen_by(self, client: TestClient) -> List<Text> {
   reply = client.get("{@round}/ships")

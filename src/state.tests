@@ -8,8 +8,9 @@ fn round_from(from: Int) -> Round {
   Round { closes_at: closing, channel: Channel { from, until: from + 100, gap: 10 } }
 }
 
-fn put_ship(edit state: State, id: Str, take ship: Ship) {
-  state.ships.put(("r", id), Entry { name: "Aurora", agent_id: "ann", agent_name: "ann", ship })
+// Puts one of Ann's ships in the round "r", with its id as its name.
+pub fn put_ship(edit state: State, id: Str, take ship: Ship) {
+  state.ships.put(("r", id), Entry { name: id, agent_id: "ann", agent_name: "ann", ship })
 }
 
 // The round "r" has Ann's ship "a".
