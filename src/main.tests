@@ -4,201 +4,14 @@ import server/access_test { Customer }
 import server/request_search
 import server/scenarios { Reply, TestClient, anonymous, kill, power_loss, start, wait }
 import server/two_worlds { Worlds }
-import ./scenes {
-  Port, as_emergency, at, center_named, center_settings, history_of, log_in, new_round, new_ship,
-  on_tides, open_port, open_round, send_password, sign_up, pair_outcome, state_cost, traded_round,
-  wait_until,
+import ./scenes/helpers {
+  Port, as_emergency, at, center_settings, conflict_in, cost_seen_by, history_of, log_in, new_round,
+  new_ship, on_tides, open_port, pair_outcome, sign_up, state_cost, traded_round, wait_until,
 }
 
 with scenarios
 
-fn with_server(scene: fn()) { scenarios.run(main, settings: center_settings, scene) }
-
-test "only the center opens a round" {
-  with_server(() => {
-    expect open_round(anonymous()).status() == 401
-    expect open_round(sign_up("ann")).status() == 403
-
-    opened = open_round(log_in("center"))
-    expect opened.status() == 201
-    expect opened.text_at("starts_at") == at("06:00") and opened.int_at("gap_minutes") == 10
-  })
-}
-
-// Restarts the server with the center's account "harbor". Returns the port with that as its center.
-fn replace_center(port: Port) -> Port {
-  start(center_named("harbor"))
-  Port { ..port, center: log_in("harbor") }
-}
-
-test "a new center's account shuts the old one, and leaves agents and rounds alone" {
-  with_server(() => {
-    leaked = open_port()
-    aurora = leaked.enter("Aurora", "ann", "04:00")
-    _ = state_cost(leaked.ann, aurora, 500)
-    port = replace_center(leaked)
-    expect port.try_enter("Borealis", "bo", "04:30").status() == 201
-
-    expect send_password("/login", "center").status() == 403
-    expect send_password("/join", "center").status() == 409
-    expect leaked.center.get(aurora).status() == 401
-    expect leaked.try_enter("Mercy", "bo", "04:00", as_emergency).status() == 401
-    expect port.queue_seen_by(port.center) == ["Aurora 06:00", "Borealis 07:00"]
-    expect cost_seen_by(port.ann, aurora) == "500"
-  })
-}
-
-test "a start that creates no center's account changes no account and ends no session" {
-  with_server(() => {
-    port = replace_center(open_port())
-    unset: List<Text> = ["CENTER_NAME=", "CENTER_PASSWORD="]
-    for i, restart in [center_named("harbor"), unset, center_named("ann"), center_settings] {
-      start(restart)
-      expect port.try_enter("Ship {i}", "ann", "04:00").status() == 201
-      expect send_password("/login", "center").status() == 403
-      expect open_round(port.ann).status() == 403
-    }
-  })
-}
-
-type AccountName = center | harbor | pilot | ann
-
-// In capitals, a name is the same account's but comes with another password.
-type AccountStep =
-  | join(AccountName)
-  | start_as(AccountName)
-  | start_in_capitals(AccountName)
-  | start_with_short_password(AccountName)
-  | start_unset
-
-fn expect_shut(name: Str, former: TestClient) {
-  expect send_password("/login", name).status() == 403
-  for (method, pattern) in scenarios.served_routes() {
-    if pattern is "/join" | "/login" | "/healthz" { continue }
-    for path in scenarios.fill_in_path(pattern, ["x"]) {
-      expect former.call(method, path, "").status() == 401
-    }
-  }
-}
-
-test "after any starts and sign-ups, only the newest center's account works" (
-  steps: List<AccountStep>,
-) {
-  set_time_limit(5m)
-  with_server(() => {
-    var centers: List<(Text, TestClient)> = [("center", log_in("center"))]
-    var agents = List<TestClient>(), taken = Set.of(["center"])
-    for step in steps.first_items(6) {
-      match step {
-        :join(name) => if taken.add(name.name) {
-          agents.push(sign_up(name.name))
-        } else {
-          expect send_password("/join", name.name).status() == 409
-        }
-        :start_as(name) | :start_in_capitals(name) => {
-          spelled = if step is :start_as(_) { name.name } else { name.name.upper_ascii() }
-          start(center_named(spelled))
-          if taken.add(name.name) { centers.push((spelled, log_in(spelled))) }
-        }
-        :start_with_short_password(name) => start(["CENTER_NAME={name.name}", "CENTER_PASSWORD=x"])
-        :start_unset => start(["CENTER_NAME=", "CENTER_PASSWORD="])
-      }
-
-      (name, newest) = centers[centers.size - 1]
-      for client in [newest, log_in(name)] { expect client.delete("/rounds/x").status() == 404 }
-      for agent in agents { expect agent.delete("/rounds/x").status() == 403 }
-      for (earlier, former) in centers[..centers.size - 1] { expect_shut(earlier, former) }
-    }
-  })
-}
-
-test "whatever fails as the center's account is replaced, just one account works" {
-  set_time_limit(5m)
-  with_server(() => {
-    leaked = log_in("center")
-    simulate(() => start(center_named("harbor")))
-    power_loss()
-    start(["CENTER_NAME=", "CENTER_PASSWORD="])
-    if send_password("/login", "harbor").status() == 200 {
-      expect_shut("center", leaked)
-    } else {
-      expect open_round(leaked).status() == 201
-    }
-  })
-}
-
-test "a round whose times make no sense is refused" {
-  with_server(() => {
-    center = log_in("center")
-    for body in [
-      new_round(at("08:00", day: "2027-03-01"), at("06:00"), at("20:00")),
-      new_round(at("06:01"), at("06:00"), at("20:00")),
-      new_round(at("05:00"), at("06:00"), at("06:00")),
-      new_round(at("05:00"), at("06:00:30"), at("20:00")),
-      new_round(at("05:00"), at("06:00"), at("06:01", day: "2027-04-02")),
-      new_round(at("05:00"), at("06:00"), at("20:00"), gap_minutes: -1),
-    ] {
-      expect center.post("/rounds", body).status() == 400
-    }
-  })
-}
-
-test "a round may touch another, but not overlap it" {
-  with_server(() => {
-    center = log_in("center")
-    _ = open_round(center)
-    for (starts_at, ends_at, status) in [
-      ("05:00", "06:01", 409),
-      ("19:59", "20:30", 409),
-      ("07:00", "08:00", 409),
-      ("05:00", "20:30", 409),
-      ("05:00", "06:00", 201),
-      ("20:00", "20:30", 201),
-    ] {
-      body = new_round(at("04:00"), at(starts_at), at(ends_at))
-      expect center.post("/rounds", body).status() == status
-    }
-  })
-}
-
-// The earlier round has no gap, so a ship in it may leave as late as 07:00.
-test "the longer gap holds between two rounds, whichever is opened first" {
-  is_reversed = each(false, true)
-  with_server(() => {
-    center = log_in("center")
-    earlier = new_round(at("05:00"), at("06:00"), at("07:00"), gap_minutes: 0)
-    for (starts_at, status) in [("07:00", 409), ("07:29", 409), ("07:30", 201)] {
-      later = new_round(at("05:00"), at(starts_at), at("11:00"), gap_minutes: 30)
-      first = center.post("/rounds", if is_reversed { later } else { earlier })
-      expect center.post("/rounds", if is_reversed { earlier } else { later }).status() == status
-      expect center.delete("/rounds/{first.text_at("id")}").status() == 204
-    }
-  })
-}
-
-test "a round with a shorter gap may begin as the one before it ends" {
-  with_server(() => {
-    center = log_in("center")
-    _ = open_round(center)
-    next = new_round(at("05:00"), at("20:00"), at("20:30"), gap_minutes: 0)
-    expect center.post("/rounds", next).status() == 201
-  })
-}
-
-test "agents see the rounds, latest first" {
-  with_server(() => {
-    (center, ann) = (log_in("center"), sign_up("ann"))
-    id = open_round(center).text_at("id")
-    _ = center.post("/rounds", new_round(at("04:00"), at("04:00"), at("06:00")))
-
-    first = ann.get("/rounds?limit=1")
-    expect first.int_at("rounds.size") == 1 and first.text_at("rounds.0.id") == id
-    second = ann.get("/rounds?from={first.text_at("next")}")
-    expect second.text_at("rounds.0.starts_at") == at("04:00") and second.json_at("next") == "null"
-    expect ann.get("/rounds/{id}").text_at("closes_at") == at("05:00")
-    expect ann.get("/rounds/nothing").status() == 404
-  })
-}
+pub fn with_server(scene: fn()) { scenarios.run(main, settings: center_settings, scene) }
 
 test "ships line up by arrival behind emergencies, and an agent sees only their own" {
   with_server(() => {
@@ -245,13 +58,6 @@ test "a ship needs an agent, a name of its own, and tide windows that make sense
     expect port.try_enter(" ", "ann", "04:00").status() == 400
     _ = port.enter("Aurora", "ann", "04:00")
     expect port.try_enter("AURORA", "bo", "04:00").text_at("error") == "duplicate_ship"
-  })
-}
-
-test "an agent can't sign up by an email address, which the center couldn't pick" {
-  with_server(() => {
-    body = `{"name":"ann@example.com","password":"a long password"}`
-    expect anonymous().post("/join", body).status() == 400
   })
 }
 
@@ -304,17 +110,6 @@ test "the center withdraws a ship, unless that strands another" {
   })
 }
 
-test "a canceled round frees the channel" {
-  with_server(() => {
-    port = open_port()
-    ship = port.enter("Aurora", "ann", "04:00")
-    expect port.ann.delete(port.round).status() == 403
-    expect port.center.delete(port.round).status() == 204
-    expect port.ann.get(ship).status() == 404
-    expect open_round(port.center).status() == 201
-  })
-}
-
 test "an agent states, changes and retracts a cost until closing" {
   with_server(() => {
     port = open_port()
@@ -329,17 +124,6 @@ test "an agent states, changes and retracts a cost until closing" {
     expect state_cost(port.ann, ship, 800).text_at("error") == "closed"
     expect port.ann.delete("{ship}/cost").text_at("error") == "closed"
     expect port.ann.get("{ship}/cost").int_at("cents_per_hour") == 700
-  })
-}
-
-test "a session that has logged out can't reach a cost" {
-  with_server(() => {
-    port = open_port()
-    ship = port.enter("Aurora", "ann", "04:00")
-    expect state_cost(port.ann, ship, 500).status() == 204
-    expect port.ann.post("/logout", "").status() == 204
-    expect port.ann.get("{ship}/cost").status() == 401
-    expect log_in("ann").get("{ship}/cost").int_at("cents_per_hour") == 500
   })
 }
 
@@ -565,11 +349,6 @@ test "a ship is entered once for each idempotency key" {
 
 // Borealis has this tide in README.md's example.
 const morning_tide = on_tides([("05:30", "09:00")])
-
-fn conflict_in(reply: Reply) -> Text {
-  expect reply.status() == 409
-  reply.text_at("error")
-}
 
 test "a new emergency goes first, and the others make room unpaid" {
   with_server(() => {
@@ -1011,10 +790,6 @@ test "a handover keeps a ship's tides and priority, and a later amendment keeps 
     expect port.hand_over(deep, "bo").body == entered.replace(`"ann"`, `"bo"`)
     expect port.center.patch(deep, `{"name":"Deeper"}`).text_at("agent") == "bo"
   })
-}
-
-fn cost_seen_by(agent: TestClient, ship: Str) -> Text {
-  agent.get("{ship}/cost").json_at("cents_per_hour")
 }
 
 // By Ann's cost, Aurora would sell her place both at closing and in the revision.

@@ -177,3 +177,12 @@ pub fn history_of(ship: Reply) -> List<Text> {
     "{ship.int_at("{item}.revision")} {times} {cents}"
   })
 }
+
+pub fn conflict_in(reply: Reply) -> Text {
+  expect reply.status() == 409
+  reply.text_at("error")
+}
+
+pub fn cost_seen_by(agent: TestClient, ship: Str) -> Text {
+  agent.get("{ship}/cost").json_at("cents_per_hour")
+}
