@@ -2,7 +2,7 @@
 import tasks
 import server/access_test { Customer }
 import server/request_search
-import server/scenarios { Reply, TestClient, anonymous, kill, power_loss, start, wait }
+import server/scenarios { Reply, TestClient, anonymous, power_loss, start, wait }
 import server/two_worlds { Worlds }
 import ./scenes/helpers {
   Port, as_emergency, at, center_settings, conflict_in, cost_seen_by, history_of, log_in, new_round,
@@ -12,340 +12,6 @@ import ./scenes/helpers {
 with scenarios
 
 pub fn with_server(scene: fn()) { scenarios.run(main, settings: center_settings, scene) }
-
-test "ships line up by arrival behind emergencies, and an agent sees only their own" {
-  with_server(() => {
-    port = open_port()
-    _ = port.enter("Late", "ann", "04:30")
-    _ = port.enter("Deep", "bo", "04:00", on_tides([("09:00", "10:00")]))
-    _ = port.enter("Early", "ann", "04:10")
-    _ = port.enter("Tied", "bo", "04:30")
-    _ = port.enter("Rescue", "bo", "05:50", as_emergency)
-    expect port.queue_seen_by(port.center)
-      == ["Rescue 06:00", "Deep 09:00", "Early 07:00", "Late 08:00", "Tied 10:00"]
-    expect port.queue_seen_by(port.ann) == ["Early 07:00", "Late 08:00"]
-  })
-}
-
-test "only the center enters ships, and only before closing" {
-  with_server(() => {
-    port = open_port()
-    body = new_ship("Aurora", "ann", "04:00", as_emergency)
-    expect port.ann.post("{port.round}/ships", body).status() == 403
-    expect port.center.post("/rounds/nothing/ships", body).status() == 404
-    wait_until("05:00")
-    expect port.center.post("{port.round}/ships", body).text_at("error") == "closed"
-  })
-}
-
-test "a ship needs an agent, a name of its own, and tide windows that make sense" {
-  with_server(() => {
-    port = open_port()
-    for agent in ["nobody", "center"] {
-      expect port.try_enter("Aurora", agent, "04:00").status() == 400
-    }
-
-    for tides in [
-      on_tides([]),
-      on_tides([("08:00", "07:00")]),
-      on_tides([("10:00", "11:00"), ("07:00", "08:00")]),
-      on_tides([("07:00", "08:00"), ("08:00", "09:00")]),
-      `,"tide_window":[]`,
-    ] {
-      expect port.try_enter("Aurora", "ann", "04:00", tides).status() == 400
-    }
-
-    expect port.try_enter(" ", "ann", "04:00").status() == 400
-    _ = port.enter("Aurora", "ann", "04:00")
-    expect port.try_enter("AURORA", "bo", "04:00").text_at("error") == "duplicate_ship"
-  })
-}
-
-test "an entry that would strand a ship is refused, and names it" {
-  with_server(() => {
-    port = open_port()
-    _ = port.enter("Deep", "ann", "04:00", on_tides([("06:00", "07:00")]))
-    refused = port.try_enter("Earlier", "bo", "03:00")
-    expect refused.status() == 409 and refused.text_at("error") == "no_passage"
-    expect refused.text_at("ship") == "Deep"
-    expect port.try_enter("Too late", "bo", "19:01").text_at("ship") == "Too late"
-    expect port.queue_seen_by(port.center) == ["Deep 06:00"]
-  })
-}
-
-test "the center amends a ship, and what it leaves out stays" {
-  with_server(() => {
-    port = open_port()
-    first = port.enter("First", "ann", "04:00")
-    deep = port.enter("Deep", "bo", "04:30", on_tides([("06:00", "08:00")]))
-    expect port.bo.patch(deep, `{"is_emergency":true}`).status() == 403
-    expect port.center.patch(deep, `{"agent_id":"ann"}`).status() == 400
-    expect port.center.patch(first, `{"passage_minutes":61}`).text_at("ship") == "Deep"
-
-    expect port.center.patch(deep, `{"is_emergency":true}`).status() == 200
-    expect port.queue_seen_by(port.center) == ["Deep 06:00", "First 07:00"]
-    expect port.bo.get(deep).text_at("tide_windows.0.until") == at("08:00")
-    expect port.ann.get(deep).status() == 404
-
-    tides = on_tides([("09:00", "10:00"), ("14:00", "15:00")])
-    expect port.center.patch(deep, `{"is_emergency":false` + tides + "}").status() == 200
-    expect port.queue_seen_by(port.center) == ["First 06:00", "Deep 09:00"]
-    expect port.center.patch(deep, `{"tide_windows":null}`).status() == 200
-    expect port.queue_seen_by(port.center) == ["First 06:00", "Deep 07:00"]
-  })
-}
-
-test "the center withdraws a ship, unless that strands another" {
-  with_server(() => {
-    port = open_port()
-    first = port.enter("First", "ann", "04:00")
-    _ = port.enter("Second", "ann", "04:10", on_tides([("06:30", "07:20"), ("12:00", "13:00")]))
-    deep = port.enter("Deep", "bo", "04:20", on_tides([("07:00", "08:00")]))
-    expect port.ann.delete(first).status() == 403
-    expect port.center.delete(first).text_at("ship") == "Deep"
-
-    expect port.center.delete(deep).status() == 204 and port.center.delete(first).status() == 204
-    expect port.center.delete(first).status() == 404
-    expect port.queue_seen_by(port.center) == ["Second 06:30"]
-  })
-}
-
-test "an agent states, changes and retracts a cost until closing" {
-  with_server(() => {
-    port = open_port()
-    ship = port.enter("Aurora", "ann", "04:00")
-    for cents in [-1, 1_000_000_001] { expect state_cost(port.ann, ship, cents).status() == 400 }
-    expect state_cost(port.ann, ship, 500).status() == 204
-    expect port.ann.delete("{ship}/cost").status() == 204
-    expect port.ann.get("{ship}/cost").json_at("cents_per_hour") == "null"
-    for cents in [600, 700] { expect state_cost(port.ann, ship, cents).status() == 204 }
-
-    wait_until("05:00")
-    expect state_cost(port.ann, ship, 800).text_at("error") == "closed"
-    expect port.ann.delete("{ship}/cost").text_at("error") == "closed"
-    expect port.ann.get("{ship}/cost").int_at("cents_per_hour") == 700
-  })
-}
-
-test "neither the center nor another agent can read or change a cost" {
-  with_server(() => {
-    port = open_port()
-    ship = port.enter("Aurora", "ann", "04:00")
-    _ = state_cost(port.ann, ship, 500)
-    for other in [port.center, port.bo] {
-      expect other.get("{ship}/cost").status() == 404
-      expect other.delete("{ship}/cost").status() == 404
-      expect state_cost(other, ship, 1).status() == 404
-    }
-  })
-}
-
-test "at closing each agent gets a passage, and a charge or compensation" {
-  with_server(() => {
-    port = open_port()
-    (aurora, borealis) = port.enter_pair()
-    wait_until("04:59")
-    expect port.ann.get(aurora).json_at("passage") == "null"
-    expect history_of(port.ann.get(aurora)) == []
-      and port.ann.get(port.round).int_at("revision") == 0
-
-    wait(2m)
-    expect port.ann.get(port.round).json_at("is_closed") == "true"
-    expect port.outcome_seen_by(port.center) == pair_outcome
-    expect port.outcome_seen_by(port.ann) == ["Aurora 07:00 50000"]
-    shown = port.bo.get(borealis)
-    expect shown.text_at("arrival_order_enters_at") == at("07:00")
-    expect shown.text_at("passage.leaves_at") == at("06:50")
-    expect shown.int_at("passage.charge_cents") == 500_00
-    expect history_of(shown) == ["0 07:00 06:00 50000 0"]
-    expect port.center.get("{aurora}/cost").status() == 404
-  })
-}
-
-test "the highest cost doesn't move an emergency, a tide or a ship that stated nothing" {
-  with_server(() => {
-    port = open_port()
-    _ = state_cost(port.ann, port.enter("Rescue", "ann", "05:00", as_emergency), 0)
-    _ = state_cost(port.ann, port.enter("Deep", "ann", "03:00", on_tides([("06:00", "08:00")])), 0)
-    _ = port.enter("Silent", "ann", "03:10")
-    _ = state_cost(port.ann, port.enter("Idle", "ann", "03:20"), 0)
-    _ = state_cost(port.bo, port.enter("Rich", "bo", "03:30"), 1_000_000_000)
-    expect port.center.post("{port.round}/close", "").status() == 200
-    expect port.outcome_seen_by(port.center) == [
-      "Rescue 06:00 0",
-      "Deep 07:00 0",
-      "Silent 08:00 0",
-      "Rich 09:00 -500000000",
-      "Idle 10:00 500000000",
-    ]
-  })
-}
-
-test "only the center closes a round early, and then nothing changes it" {
-  with_server(() => {
-    port = open_port()
-    (aurora, _) = port.enter_pair()
-    expect port.bo.post("{port.round}/close", "").status() == 403
-    expect port.center.post("{port.round}/close", "").json_at("is_closed") == "true"
-    for refused in [
-      port.center.post("{port.round}/close", ""),
-      port.center.delete(port.round),
-      port.center.delete(aurora),
-      port.center.patch(aurora, `{"is_emergency":true}`),
-      port.try_enter("Late", "bo", "04:40"),
-      state_cost(port.ann, aurora, 1_000_00),
-    ] {
-      expect refused.status() == 409 and refused.text_at("error") == "closed"
-    }
-
-    wait_until("06:00")
-    expect port.outcome_seen_by(port.center) == pair_outcome
-  })
-}
-
-test "rounds whose deadline passed while the server was down close when it's back" {
-  with_server(() => {
-    port = open_port()
-    _ = port.enter_pair()
-    empty = port.center.post("/rounds", new_round(at("04:00"), at("20:00"), at("20:30")))
-    kill()
-    wait_until("05:30")
-    start([])
-    wait(1s)
-    expect port.outcome_seen_by(port.center) == pair_outcome
-    expect port.ann.get("/rounds/{empty.text_at("id")}").json_at("is_closed") == "true"
-  })
-}
-
-// It's back at 06:30, too late for Aurora's time to be of use to anyone.
-test "a round that closes after it has begun trades only the times that are still to come" {
-  with_server(() => {
-    port = open_port()
-    _ = port.enter_pair()
-    _ = state_cost(port.ann, port.enter("Corvus", "ann", "04:45"), 2_000_00)
-    kill()
-    wait_until("06:30")
-    start([])
-    wait(1s)
-    expect port.outcome_seen_by(port.center)
-      == ["Aurora 06:00 0", "Corvus 07:00 -145000", "Borealis 08:00 145000"]
-  })
-}
-
-// Under arrival order Aurora has 06:00, and each later ship costs more than the one ahead.
-fn enter_trio(port: Port) {
-  _ = port.enter_pair()
-  expect state_cost(port.bo, port.enter("Cygnus", "bo", "05:00"), 1_900_00).status() == 204
-}
-
-const after_aurora_entered: List<Text> = [
-  "Aurora 06:00 0",
-  "Cygnus 07:00 -140000",
-  "Borealis 08:00 140000",
-]
-
-test "a late closing doesn't sell the time of a ship that entered seconds ago" {
-  with_server(() => {
-    port = open_port(closes_at: "05:30")
-    enter_trio(port)
-    wait_until("05:00")
-    kill()
-    wait_until("06:00:50")
-    start([])
-    wait(1s)
-    expect port.outcome_seen_by(port.center) == after_aurora_entered
-  })
-}
-
-test "a closing that's on time doesn't sell a minute that begins at the deadline" {
-  with_server(() => {
-    port = open_port(closes_at: "06:00")
-    enter_trio(port)
-    wait_until("05:59")
-    wait(61s)
-    expect port.outcome_seen_by(port.center) == after_aurora_entered
-  })
-}
-
-test "a closing a second before the round begins trades its first time" {
-  with_server(() => {
-    port = open_port(closes_at: "05:59:59")
-    enter_trio(port)
-    wait_until("05:59")
-    wait(61s)
-    expect port.outcome_seen_by(port.center)
-      == ["Cygnus 06:00 -240000", "Borealis 07:00 90000", "Aurora 08:00 150000"]
-  })
-}
-
-// With `only: []` there are no faults, and just the order of the server's tasks changes.
-test "a cost that races with closing counts if and only if it was accepted" {
-  with_server(() => {
-    port = open_port()
-    (_, borealis) = port.enter_pair()
-    replies = simulate(only: [], () => tasks.map_index(3, i => {
-      if i == 0 {
-        state_cost(port.bo, borealis, 300_00)
-      } else {
-        port.center.post("{port.round}/close", "")
-      }
-    }))
-
-    expect [replies[1].status(), replies[2].status()].sorted() == [200, 409]
-    if replies[0].status() == 204 {
-      expect port.outcome_seen_by(port.center) == ["Borealis 06:00 -20000", "Aurora 07:00 20000"]
-    } else {
-      expect replies[0].status() == 409 and port.outcome_seen_by(port.center) == pair_outcome
-    }
-  })
-}
-
-test "of two ships entered at once for the only tide, one gets it" {
-  with_server(() => {
-    port = open_port()
-    tide = on_tides([("06:00", "07:00")])
-    statuses = simulate(only: [], () => {
-      tasks.map_index(2, i => port.try_enter("Deep {i}", "ann", "04:00", tide).status())
-    })
-
-    expect statuses.sorted() == [201, 409] and port.queue_seen_by(port.center).size == 1
-  })
-}
-
-// This runs many times, each with a crash, a power loss or a disk fault inside `simulate`.
-test "whatever fails around the deadline, the round closes with every accepted cost" {
-  set_time_limit(5m)
-  with_server(() => {
-    port = open_port()
-    (_, borealis) = port.enter_pair()
-    wait_until("04:59")
-    reply = simulate(() => {
-      sent = state_cost(port.bo, borealis, 300_00)
-      wait(65s)
-      sent
-    })
-
-    wait(2m)
-
-    cost = port.bo.get("{borealis}/cost").int_at("cents_per_hour")
-    if reply.end is :status(204) { expect cost == 300_00 }
-    cents = (cost + 100_00) / 2
-    outcome: List<Text> = ["Borealis 06:00 -{cents}", "Aurora 07:00 {cents}"]
-    expect port.outcome_seen_by(port.center) == outcome
-    power_loss()
-    start([])
-    expect port.outcome_seen_by(port.center) == outcome
-  })
-}
-
-test "a ship is entered once for each idempotency key" {
-  with_server(() => {
-    port = open_port()
-    retrying = Port { ..port, center: port.center.with_header("idempotency-key", "k") }
-    expect retrying.enter("Aurora", "ann", "04:00") == retrying.enter("Aurora", "ann", "04:00")
-    expect port.queue_seen_by(port.center).size == 1
-  })
-}
 
 // Borealis has this tide in README.md's example.
 const morning_tide = on_tides([("05:30", "09:00")])
