@@ -1,6 +1,6 @@
 // Entering and declaring emergencies in a closed round.
 import tasks
-import server/scenarios { power_loss, start, wait }
+import server/scenarios { kill, power_loss, start, wait }
 import /src/main { with_server }
 import ./helpers {
   Port, as_emergency, conflict_in, history_of, on_tides, open_port, pair_outcome, state_cost,
@@ -29,6 +29,23 @@ test "a new emergency goes first, and the others make room unpaid" {
     expect port.outcome_seen_by(port.bo) == ["Borealis 07:00 -50000"]
     expect port.ann.get(path).body == mercy.body and port.bo.get(path).status() == 404
     expect conflict_in(state_cost(port.ann, path, 500)) == "closed"
+  })
+}
+
+test "an emergency waits for its tide, and only the ships in its way make room" {
+  with_server(() => {
+    port = open_port()
+    for (name, arrives) in [("Aurora", "03:00"), ("Borealis", "04:00"), ("Cygnus", "05:00")] {
+      _ = port.enter(name, "ann", arrives)
+    }
+
+    port.close()
+    expect port.outcome_seen_by(port.center)
+      == ["Aurora 06:00 0", "Borealis 07:00 0", "Cygnus 08:00 0"]
+    expect port.try_emergency("Mercy", "bo", "06:00", on_tides([("07:30", "09:00")])).status()
+      == 201
+    expect port.outcome_seen_by(port.center)
+      == ["Aurora 06:00 0", "Mercy 07:30 0", "Borealis 08:30 0", "Cygnus 09:30 0"]
   })
 }
 
@@ -137,6 +154,35 @@ test "a ship that has entered keeps its time, and can't be declared an emergency
   })
 }
 
+test "a ship whose minute began during an outage gets no other time in its round" {
+  with_server(() => {
+    port = open_port(closes_at: "06:00")
+    (aurora, _) = port.enter_pair()
+    wait_until("05:59")
+    kill()
+    wait_until("06:01:10")
+    start([])
+    wait(1s)
+    expect port.outcome_seen_by(port.center) == ["Aurora 06:00 0", "Borealis 07:00 0"]
+    expect conflict_in(port.declare(aurora)) == "not_waiting"
+    expect conflict_in(port.try_emergency("Aurora", "ann", "06:00")) == "duplicate_ship"
+  })
+}
+
+test "declaring the ship that's already first changes no history, and it then stays first" {
+  with_server(() => {
+    (port, aurora, borealis) = traded_round()
+    expect port.declare(borealis).status() == 200 and port.revision() == 1
+    expect port.outcome_seen_by(port.center) == pair_outcome
+    expect history_of(port.bo.get(borealis)) == ["0 07:00 06:00 50000 0"]
+    expect history_of(port.ann.get(aurora)) == ["0 06:00 07:00 0 50000"]
+
+    expect port.try_emergency("Mercy", "ann", "06:00").status() == 201
+    expect port.outcome_seen_by(port.center)
+      == ["Borealis 06:00 -50000", "Mercy 07:00 0", "Aurora 08:00 50000"]
+  })
+}
+
 test "a declared ship goes first, and only those that it passes are moved" {
   with_server(() => {
     port = open_port()
@@ -198,7 +244,7 @@ test "a refused emergency changes nothing, and a repeated one makes one revision
 
     expect port.revision() == 0 and port.center.get("{port.round}/ships").body == closed
 
-    retrying = Port { ..port, center: port.center.with_header("idempotency-key", "k") }
+    retrying = port.with_idempotency_key("k")
     first = retrying.try_emergency("Mercy", "ann", "19:00")
     expect retrying.try_emergency("Mercy", "ann", "19:00").body == first.body
     expect port.revision() == 1

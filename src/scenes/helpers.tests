@@ -93,6 +93,10 @@ pub fn Port.try_enter(self, name: Str, agent: Str, arrives: Str, more: Str = "")
   @center.post("{@round}/ships", new_ship(name, agent, arrives, more))
 }
 
+pub fn Port.with_idempotency_key(self, key: Str) -> Port {
+  Port { ..self, center: @center.with_header("idempotency-key", key) }
+}
+
 pub fn Port.with_query(self, query: Str) -> Port { Port { ..self, query: "?{query}" } }
 
 pub fn Port.allowing_hold_overs(self) -> Port { @with_query("may_hold_over=true") }

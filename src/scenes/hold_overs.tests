@@ -2,7 +2,7 @@
 import tasks
 import server/scenarios { Reply }
 import /src/main { with_server }
-import ./helpers { conflict_in, history_of, on_tides, open_port, traded_round }
+import ./helpers { Port, conflict_in, history_of, on_tides, open_port, pair_outcome, traded_round }
 
 with scenarios
 
@@ -38,18 +38,64 @@ test "the center may allow hold-overs, and ships already held over need no permi
   })
 }
 
+test "a ship that sold its time may be held over, and keeps its compensation and its name" {
+  with_server(() => {
+    port = open_port(ends_at: "08:00")
+    _ = port.enter_pair()
+    port.close()
+    expect port.outcome_seen_by(port.center) == pair_outcome
+    expect would_hold_over(port.try_emergency("Mercy", "ann", "06:00")) == "Aurora"
+
+    expect port.allowing_hold_overs().try_emergency("Mercy", "ann", "06:00").status() == 201
+    expect port.outcome_seen_by(port.center)
+      == ["Mercy 06:00 0", "Borealis 07:00 -50000", "Aurora null 50000"]
+    expect conflict_in(port.try_emergency("AURORA", "ann", "06:00")) == "duplicate_ship"
+    expect port.revision() == 1
+  })
+}
+
+test "a refused hold-over doesn't use up its idempotency key, and an allowed one is made once" {
+  with_server(() => {
+    (port, _, _) = traded_round()
+    retrying = port.with_idempotency_key("k")
+    expect would_hold_over(retrying.try_emergency("Mercy", "ann", "06:00", minutes: 800))
+      == "Borealis"
+    for _ in 0..2 {
+      mercy = retrying.allowing_hold_overs().try_emergency("Mercy", "ann", "06:00", minutes: 800)
+      expect mercy.status() == 201 and port.revision() == 1
+    }
+  })
+}
+
+// Aurora needs the tide of 06:00, and has that time. Also returns the path of Borealis, who has
+// 07:00.
+fn round_with_one_tide() -> (Port, Text) {
+  port = open_port()
+  _ = port.enter("Aurora", "ann", "03:00", on_tides([("06:00", "07:00")]))
+  borealis = port.enter("Borealis", "bo", "04:00")
+  port.close()
+  expect port.outcome_seen_by(port.center) == ["Aurora 06:00 0", "Borealis 07:00 0"]
+  (port, borealis)
+}
+
 test "a declared emergency holds nobody over unless that's allowed" {
   with_server(() => {
-    port = open_port()
-    _ = port.enter("Aurora", "ann", "03:00", on_tides([("06:00", "07:00")]))
-    borealis = port.enter("Borealis", "bo", "04:00")
-    port.close()
+    (port, borealis) = round_with_one_tide()
     expect would_hold_over(port.declare(borealis)) == "Aurora"
     expect port.bo.get(borealis).json_at("is_emergency") == "false"
     expect port.outcome_seen_by(port.center) == ["Aurora 06:00 0", "Borealis 07:00 0"]
 
     expect port.allowing_hold_overs().declare(borealis).status() == 200
     expect port.outcome_seen_by(port.center) == ["Borealis 06:00 0", "Aurora null 0"]
+  })
+}
+
+test "a declaration isn't allowed a hold-over by a 1, or by a misspelled name" {
+  with_server(() => {
+    (port, borealis) = round_with_one_tide()
+    expect port.with_query("may_hold_over=1").declare(borealis).status() == 400
+    expect would_hold_over(port.with_query("may_holdover=true").declare(borealis)) == "Aurora"
+    expect port.revision() == 0
   })
 }
 

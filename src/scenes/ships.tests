@@ -2,7 +2,7 @@
 import tasks
 import server/scenarios
 import /src/main { with_server }
-import ./helpers { Port, as_emergency, at, new_ship, on_tides, open_port, wait_until }
+import ./helpers { as_emergency, at, conflict_in, new_ship, on_tides, open_port, wait_until }
 
 with scenarios
 
@@ -66,6 +66,19 @@ test "an entry that would strand a ship is refused, and names it" {
   })
 }
 
+test "an emergency that would strand a ship is refused until that ship is amended" {
+  with_server(() => {
+    port = open_port()
+    aurora = port.enter("Aurora", "ann", "03:00", on_tides([("06:00", "07:00")]))
+    refused = port.try_enter("Mercy", "bo", "06:00", as_emergency)
+    expect conflict_in(refused) == "no_passage" and refused.text_at("ship") == "Aurora"
+
+    expect port.center.patch(aurora, `{"tide_windows":null}`).status() == 200
+    expect port.try_enter("Mercy", "bo", "06:00", as_emergency).status() == 201
+    expect port.queue_seen_by(port.center) == ["Mercy 06:00", "Aurora 07:00"]
+  })
+}
+
 test "the center amends a ship, and what it leaves out stays" {
   with_server(() => {
     port = open_port()
@@ -118,7 +131,7 @@ test "of two ships entered at once for the only tide, one gets it" {
 test "a ship is entered once for each idempotency key" {
   with_server(() => {
     port = open_port()
-    retrying = Port { ..port, center: port.center.with_header("idempotency-key", "k") }
+    retrying = port.with_idempotency_key("k")
     expect retrying.enter("Aurora", "ann", "04:00") == retrying.enter("Aurora", "ann", "04:00")
     expect port.queue_seen_by(port.center).size == 1
   })
