@@ -8,6 +8,7 @@ import exec
 import json { Json }
 import random
 import settings
+import tasks
 import web
 
 data Login is Json { name: Text, password: Text }
@@ -60,7 +61,13 @@ const most_tides = 64
 const highest_cost = 1_000_000_000
 const longest_round = 744h
 const gap = 10m
-const time_to_fill = 25s  // It takes about a second.
+
+// From opening the tidal round to its deadline. Filling it has to fit in this, and takes about a
+// second.
+const time_to_deadline = 25s
+
+// How long after its deadline the tidal round may take to close itself.
+const most_lateness = 20s
 
 // Starts the server, and waits until it says that it's ready.
 fn start(center_name: Str) -> exec.Child {
@@ -196,14 +203,16 @@ fn hand_over_and_back(center: web.Client, bo: web.Client, round: Str, ships: [Te
   Console.print("{2 * ships.size} handovers took {Clock.monotonic() - began}")
 }
 
-// Waits for the deadline's job, and returns how long after the deadline the round closed.
+// Waits for the deadline's job, and returns how long after the deadline the round closed. The clock
+// is read after each reply, so a round that's found closed too late fails as well.
 fn wait_for_closing(center: web.Client, round: Str, closes_at: Moment) -> Duration {
-  while not center.get_json<Progress>("/rounds/{round}").is_closed {
-    check(Clock.now() < closes_at + 20s, "a round closes itself")
-    _ = Timer.sleep(50ms)
+  loop {
+    is_closed = center.get_json<Progress>("/rounds/{round}").is_closed
+    lateness = Clock.now() - closes_at
+    check(lateness <= most_lateness, "a round closes itself promptly")
+    if is_closed { return lateness }
+    if tasks.sleep(50ms) is not :woke { fail error.other("the wait for closing was canceled") }
   }
-
-  Clock.now() - closes_at
 }
 
 fn close_now(center: web.Client, round: Str) -> Duration {
@@ -291,7 +300,7 @@ data FullRound { round: Text, traffic: Traffic, terms: Terms, entered: Map<Text,
 fn fill_round(center: web.Client, ann: web.Client, bo: web.Client, traffic: Traffic) -> FullRound {
   starts_at = (Clock.now() + 1h).round_up(1m) + longest_round * Int(traffic)
   terms = Terms {
-    closes_at: if traffic is :tidal { Clock.now() + time_to_fill } else { starts_at },
+    closes_at: if traffic is :tidal { Clock.now() + time_to_deadline } else { starts_at },
     starts_at,
     ends_at: starts_at + longest_round,
     gap_minutes: gap.seconds() / 60,
@@ -310,16 +319,10 @@ fn fill_round(center: web.Client, ann: web.Client, bo: web.Client, traffic: Traf
   FullRound { round, traffic, terms, entered }
 }
 
-// Closes a round, revises it and checks it. Returns its id and its ships.
-fn run_round(center: web.Client, full: FullRound) -> (Text, Ships) {
+// Checks a round whose closing `took` this long, and revises it. Returns its id and its ships.
+fn check_and_revise(center: web.Client, full: FullRound, took: Duration) -> (Text, Ships) {
   FullRound { round, traffic, terms, .. } = full
   var entered = copy full.entered
-  took = if traffic is :tidal {
-    wait_for_closing(center, round, terms.closes_at)
-  } else {
-    close_now(center, round)
-  }
-
   outcome = center.get_json<Ships>("/rounds/{round}/ships")
   saved = check_outcome(outcome.ships, entered, 0)
   check(saved > 0, "exchanges were made")
@@ -339,9 +342,15 @@ fn main() {
   (center, ann) = (signed_in("/login", "center"), signed_in("/join", "ann"))
   bo = signed_in("/join", "bo")
 
-  // They're all filled first, so that the others are run while the last waits for its deadline.
-  filled = Traffic.all.map(traffic => fill_round(center, ann, bo, traffic))
-  rounds = filled.map(full => run_round(center, full))
+  // The tidal round's deadline is watched while the others are run, however long those take.
+  others = [Traffic.reversed, :mixed].map(traffic => fill_round(center, ann, bo, traffic))
+  tidal = fill_round(center, ann, bo, :tidal)
+  (finished, lateness) = tasks.all(
+    () => others.map(full => check_and_revise(center, full, close_now(center, full.round))),
+    () => wait_for_closing(center, tidal.round, tidal.terms.closes_at),
+  )
+
+  rounds = finished + [check_and_revise(center, tidal, lateness)]
 
   // The outcomes are really on the disk, and outlast the center's account.
   _ = exec.stop(server, :kill, 0s)
