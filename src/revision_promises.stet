@@ -142,7 +142,7 @@ pub spec fn fits(
 }
 
 // The store's rule on what a revision may move follows, if its emergency was still waiting.
-pub proof fn revisions_only_delay(before: State, after: State, now: Moment) {
+pub proof fn kept_times_only_delay(before: State, after: State, now: Moment) {
   claim every round_id: Text {
     if before.rounds.row(round_id) is some(was)
         and after.rounds.row(round_id) is some(round)

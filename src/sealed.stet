@@ -14,14 +14,6 @@ Costs is store.Row {
   }
 }
 
-// Whether the two differ in nothing but this agent's own cost.
-fn differ_only_for(agent_id: Str, was: Costs, new: Costs) -> Bool {
-  was.by_agent.all((id, _) => id == agent_id or new.by_agent.has(id))
-    and new.by_agent.all((id, cost) => {
-      if id == agent_id { cost.owner == agent_id } else { was.by_agent.get(id) == cost }
-    })
-}
-
 pub fn State.put_cost(edit self, round_id: Str, ship_id: Str, owner: Str, cost: HourlyCost) {
   claim @cost_stated_by(owner, round_id, ship_id) == some(cost)
 

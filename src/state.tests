@@ -212,6 +212,9 @@ test "each ship gets one passage, and the payments balance" {
   expect refusal(open, "", closing, state => settle(edit state, [("a", -1)])) == rule
 }
 
+const past_rule = "no trade sends a ship to a time that has gone by"
+const entered_rule = "a ship that has entered doesn't trade"
+
 test "a time that has gone by isn't traded, and nor is that of a ship that has entered" {
   var open = with_open_round()
   put_ship(edit open, "b", fleets.ship(0, crossing: 30))
@@ -225,11 +228,11 @@ test "a time that has gone by isn't traded, and nor is that of a ship that has e
     expect refusal(open, "center", closing - 1ms, state => state.rounds.put("r", round)) == ""
     for now in [closing, closing + 59s] {
       expect refusal(open, "", now, state => state.rounds.put("r", round))
-        == if baseline == 100 { "a ship that has entered doesn't trade" } else { "" }
+        == if baseline == 100 { entered_rule } else { "" }
     }
 
     expect refusal(open, "", closing + 60s, state => state.rounds.put("r", round))
-      == "a time that has gone by isn't traded"
+      == if start == 100 { past_rule } else { entered_rule }
   }
 
   expect refusal(open, "", closing + 1h, state => settle(edit state, [("a", 0), ("b", 0)])) == ""
@@ -340,7 +343,7 @@ test "a revision's own payments balance, and it sends nobody to a time that has 
     == "each ship gets one passage, and the payments balance"
   late = [Passage { ..unpaid("c", 100), baseline: 101 }]
   expect refusal(closed, "center", closing + 1m, state => revise(edit state, "c", late))
-    == "a time that has gone by isn't traded"
+    == past_rule
 }
 
 test "a round's revisions are limited, and their ships don't count toward its own" {
