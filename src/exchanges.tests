@@ -47,7 +47,7 @@ test "a deep ship is paid for the whole wait until its next tide" {
   expect deal.starts == [600, 0] and deal.payments == [1_100_00, -1_100_00]
 }
 
-test "the minute in which a round closes can be bought only if no ship is due in it" {
+test "the minute in which a round closes can be bought only if no ship enters in it" {
   line = [ship(0), ship(0)]
   expect settle(strait, -1, line, [100_00, 900_00]).starts == [60, 0]
   expect settle(strait, 0, line, [100_00, 900_00]).starts == [0, 60]

@@ -7,7 +7,9 @@ import ./exchanges
 import ./minutes { Minute }
 import ./money { HourlyCost }
 import ./promises { is_fair, is_safe_timetable, ship_in }
-import ./revision_promises { fits, has_true_baselines, is_sound, keeps_times, place_of, rank_of }
+import ./revision_promises {
+  fits, has_true_baselines, is_sound, keeps_times, Place, place_of, Role, tide_end,
+}
 import ./room { Slot, Turn }
 import ./state { max_revisions, Passage, passage_of, Revision, Round, State }
 import ./timetable { Channel, keeps_gap, may_enter }
@@ -130,7 +132,7 @@ fn trade(channel: Channel, now: Minute, slots: [Slot], costs: [HourlyCost?]) -> 
     channel,
     now,
     slots.map(slot => slot.turn.waiting_ship()),
-    List.filled_by(slots.size, i => if slots[i].turn.group is :makes_room {
+    List.filled_by(slots.size, i => if slots[i].turn.group is :makes_room(_) {
       costs[i]
     } else {
       none

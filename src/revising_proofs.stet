@@ -1,6 +1,18 @@
 // What each step of a revision claims, and why together they keep its promises. None of this runs.
 part of revising
 
+// The place that the promises should give a ship with this turn. The code and the promises each
+// have their own names for the three groups, and only this matches them up.
+spec fn place_for(turn: Turn) -> Place {
+  role: Role = match turn.group {
+    :stays => :keeps_its_time
+    :emergency => :is_the_emergency
+    :makes_room(_) => :gives_way
+  }
+
+  Place { role, earliest: turn.earliest }
+}
+
 // These are the turns of just the stored ships that have a place in the revision.
 spec fn are_the_turns(
   state: State,
@@ -13,10 +25,9 @@ spec fn are_the_turns(
 ) -> Bool {
   every turn in turns {
     state.ships.row((round_id, turn.ship_id))?.ship == some(turn.ship)
-      and place_of(turn.ship_id, turn.ship, previous, emergency_id, now)
-        == some((Int(turn.group) + 1, turn.earliest))
-      and rank_of(channel, turn.ship, (Int(turn.group) + 1, turn.earliest))
-        == (Int(turn.group) + 1, turn.due, turn.earliest)
+      and place_of(turn.ship_id, turn.ship, previous, emergency_id, now) == some(place_for(turn))
+      and (turn.group is not :makes_room(tide_ends)
+        or tide_ends == tide_end(channel, turn.ship, turn.earliest))
   }
     and every ship_id: Text {
       if state.ships.row((round_id, ship_id)) is some(entry)
@@ -44,7 +55,7 @@ spec fn is_traded(
         and passage.start >= turn.earliest
         and may_enter(channel, turn.ship, passage.start)
         and is_fair(turn.ship, costs[i], passage)
-        and (turn.group is :makes_room
+        and (turn.group is :makes_room(_)
           or (passage.start == passage.baseline and passage.payment == 0))
         and every j in 0..i {
           keeps_gap(channel, turn.ship, passage.start, slots[j].turn.ship, passages[j].start)
@@ -73,7 +84,7 @@ proof fn revision_is_sound(
   prove every i, passage in made.passages {
     ship_in(state, round_id, passage) == some(slots[i].turn.ship)
       and place_of(passage.ship_id, slots[i].turn.ship, previous, made.emergency_id, now)
-        == some((Int(slots[i].turn.group) + 1, slots[i].turn.earliest))
+        == some(place_for(slots[i].turn))
   }
 
   prove every i, slot in slots {

@@ -44,8 +44,8 @@ pub spec fn is_sound(
     }
 }
 
-// No ship goes before its earliest time, only those that made room trade, and the first group
-// stays.
+// No ship goes before its earliest time, only those that give way trade, and each one that keeps
+// its time has it.
 pub spec fn keeps_times(
   state: State,
   round_id: Str,
@@ -55,46 +55,72 @@ pub spec fn keeps_times(
 ) -> Bool {
   every passage in made.passages {
     ship_in(state, round_id, passage) is some(ship)
-      and place_of(passage.ship_id, ship, previous, made.emergency_id, now)
-        is some((group, earliest))
-      and earliest <= min(passage.start, passage.baseline)
-      and (group > 2 or (passage.start == passage.baseline and passage.payment == 0))
+      and place_of(passage.ship_id, ship, previous, made.emergency_id, now) is some(place)
+      and place.earliest <= min(passage.start, passage.baseline)
+      and (place.role is :gives_way or (passage.start == passage.baseline and passage.payment == 0))
   }
     and every ship_id: Text {
       if state.ships.row((round_id, ship_id)) is some(entry)
-          and place_of(ship_id, entry.ship, previous, made.emergency_id, now) is some((1, start)) {
-        any passage in made.passages { passage.ship_id == ship_id and passage.start == start }
+          and place_of(ship_id, entry.ship, previous, made.emergency_id, now) is some(place)
+          and place.role is :keeps_its_time {
+        any passage in made.passages {
+          passage.ship_id == ship_id and passage.start == place.earliest
+        }
       }
     }
 }
 
-// The ship's group, and the earliest time that it may have. Ships get their baselines in this
-// order: 1 for those that have entered and earlier emergencies, 2 for this emergency, and 3 for
-// those that make room. One that was held over has no place.
+// What a revision does with a ship. These are README.md's steps 1, 2 and 3.
+pub spec type Role = keeps_its_time | is_the_emergency | gives_way
+
+// A ship's part in a revision, and the earliest time that it may have.
+pub spec data Place { role: Role, earliest: Minute }
+
+// Ships that have entered and earlier emergencies keep their times, and the others give way to this
+// emergency. One that was held over has no place.
 pub spec fn place_of(
   ship_id: Str,
   ship: Ship,
   previous: [Passage],
   emergency_id: Str,
   now: Minute,
-) -> (Int, Minute)? {
-  if ship_id == emergency_id { return (2, now) }
+) -> Place? {
+  if ship_id == emergency_id { return Place { role: :is_the_emergency, earliest: now } }
   was = previous.first_where(passage => passage.ship_id == ship_id) else return none
-  if was.start <= now or ship.is_emergency { return (1, was.start) }
-  (3, was.start)
+  role: Role = if was.start <= now or ship.is_emergency { :keeps_its_time } else { :gives_way }
+  Place { role, earliest: was.start }
 }
 
-// Those that make room go by the end of the window that holds their previous time, or of the round
-// if that's sooner, and then by that time.
-pub spec fn rank_of(channel: Channel, ship: Ship, place: (Int, Minute)) -> (Int, Minute, Minute) {
-  (group, earliest) = place
-  if group < 3 { return (group, earliest, earliest) }
+// Whether ship `a` gets its baseline no later than `b`. Those that keep their times come first, and
+// then the emergency. The rest go by when their tides end, and then by their previous times.
+pub spec fn is_served_no_later(
+  channel: Channel,
+  a: Ship,
+  a_place: Place,
+  b: Ship,
+  b_place: Place,
+) -> Bool {
+  match (a_place.role, b_place.role) {
+    (:keeps_its_time, :is_the_emergency | :gives_way) | (:is_the_emergency, :gives_way) => true
+    (:is_the_emergency | :gives_way, :keeps_its_time) | (:gives_way, :is_the_emergency) => false
+    (:keeps_its_time, :keeps_its_time) | (:is_the_emergency, :is_the_emergency) =>
+      a_place.earliest <= b_place.earliest
+    (:gives_way, :gives_way) => {
+      a_ends = tide_end(channel, a, a_place.earliest)
+      b_ends = tide_end(channel, b, b_place.earliest)
+      a_ends < b_ends or (a_ends == b_ends and a_place.earliest <= b_place.earliest)
+    }
+  }
+}
+
+// The end of the ship's window that holds this time, or of the round if that's sooner.
+pub spec fn tide_end(channel: Channel, ship: Ship, time: Minute) -> Minute {
   if ship.tides is some(tides)
-      and tides.first_where(tide => tide.from <= earliest < tide.until) is some(holding)
+      and tides.first_where(tide => tide.from <= time < tide.until) is some(holding)
       and holding.until < channel.until {
-    (group, holding.until, earliest)
+    holding.until
   } else {
-    (group, channel.until, earliest)
+    channel.until
   }
 }
 
@@ -131,11 +157,11 @@ pub spec fn fits(
 ) -> Bool {
   ship = state.ships.row((round_id, ship_id))?.ship else return false
   place = place_of(ship_id, ship, previous, made.emergency_id, now) else return false
-  place.1 <= time and may_enter(channel, ship, time) and every passage in made.passages {
+  place.earliest <= time and may_enter(channel, ship, time) and every passage in made.passages {
     if passage.ship_id != ship_id
         and ship_in(state, round_id, passage) is some(other)
-        and place_of(passage.ship_id, other, previous, made.emergency_id, now) is some(ahead)
-        and rank_of(channel, other, ahead) <= rank_of(channel, ship, place) {
+        and place_of(passage.ship_id, other, previous, made.emergency_id, now) is some(its_place)
+        and is_served_no_later(channel, other, its_place, ship, place) {
       keeps_gap(channel, ship, time, other, passage.baseline)
     }
   }

@@ -3,15 +3,15 @@
 import ./minutes { Minute }
 import ./timetable { Channel, first_free, keeps_gap, may_enter, Ship }
 
-// The order in which a revision gives out times.
-pub type Group = stays | emergency | makes_room
+// The order in which a revision gives out times. Of the ships that make room, the one whose tide
+// ends soonest goes first.
+pub type Group = stays | emergency | makes_room(tide_ends: Minute)
 
-// A ship that needs a time, and can't have one before `earliest`. Within a group, the ship that's
-// `due` soonest goes first.
-pub data Turn { ship_id: Text, ship: Ship, group: Group, due: Minute, earliest: Minute }
+// A ship that needs a time, and can't have one before `earliest`.
+pub data Turn { ship_id: Text, ship: Ship, group: Group, earliest: Minute }
 
 pub fn emergency_turn(ship_id: Str, ship: Ship, now: Minute) -> Turn {
-  Turn { ship_id, ship, group: :emergency, due: now, earliest: now }
+  Turn { ship_id, ship, group: :emergency, earliest: now }
 }
 
 // The turn of any other ship that has a time.
@@ -23,11 +23,11 @@ pub fn turn_from(
   now: Minute,
 ) -> Turn {
   if previous <= now or ship.is_emergency {
-    return Turn { ship_id, ship, group: :stays, due: previous, earliest: previous }
+    return Turn { ship_id, ship, group: :stays, earliest: previous }
   }
 
-  due = end_of_tide(channel, ship, previous)
-  Turn { ship_id, ship, group: :makes_room, due, earliest: previous }
+  tide_ends = end_of_tide(channel, ship, previous)
+  Turn { ship_id, ship, group: :makes_room(tide_ends), earliest: previous }
 }
 
 // When the tide window that holds the ship's time ends, or the round if that's sooner.
@@ -38,7 +38,14 @@ fn end_of_tide(channel: Channel, ship: Ship, start: Minute) -> Minute {
   min(holding.until, channel.until)
 }
 
-pub fn Turn.rank(self) -> (Int, Minute, Minute) { (Int(@group), @due, @earliest) }
+// Sort by this to put turns in order: by group, and then by the times that count in that group.
+pub fn Turn.rank(self) -> (Int, Minute, Minute) {
+  match @group {
+    :stays => (1, @earliest, @earliest)
+    :emergency => (2, @earliest, @earliest)
+    :makes_room(tide_ends) => (3, tide_ends, @earliest)
+  }
+}
 
 // Sort by this to put the ships that make room back in arrival order.
 pub fn Turn.place_in_line(self) -> (Minute, Text) { (@ship.arrives, @ship_id) }
