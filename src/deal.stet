@@ -2,7 +2,7 @@
 // whatever exchanges are proposed.
 import ./minutes { Minute }
 import ./money { HourlyCost, Move }
-import ./timetable { arrival_order, Channel, is_arrival_order, is_safe, keeps_gap, may_enter, Ship }
+import ./timetable { Channel, is_safe, keeps_gap, may_enter, Ship }
 
 // Each list has an item for each ship in the line. A cost is none if its agent stated none.
 pub type Deal {
@@ -74,22 +74,8 @@ spec fn shares_equally(was: Deal, now: Deal) -> Bool {
   }
 }
 
-// Arrival order, in which nobody pays.
-pub fn Deal.new(channel: Channel, now: Minute, line: [Ship], costs: [HourlyCost?]) -> Deal {
-  require costs.size == line.size
-  claim if succeeds {
-    result.channel == channel
-      and result.made_at == now
-      and result.line == line
-      and result.costs == costs
-      and is_arrival_order(channel, line, result.baseline)
-  }
-
-  Deal.starting_from(channel, now, line, costs, arrival_order(channel, line))
-}
-
 // Any safe timetable, in which nobody pays.
-pub fn Deal.starting_from(
+pub fn Deal.new(
   channel: Channel,
   now: Minute,
   line: [Ship],

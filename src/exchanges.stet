@@ -3,32 +3,16 @@
 import ./deal { Deal, has_same_terms }
 import ./minutes { Minute }
 import ./money { HourlyCost }
-import ./timetable { Channel, is_arrival_order, Ship, Window }
+import ./timetable { Channel, Ship, Window }
 
 // Roughly how many times the search may look at a ship. Other writers wait while a round closes or
 // is revised, so a round that needs more keeps the exchanges that were found by then. This much
 // takes up to half a second, and a change to the store is meant to take no more than one.
 const max_work = 15_000_000
 
-// The deal at closing, which starts from arrival order.
-pub fn settle(channel: Channel, now: Minute, line: [Ship], costs: [HourlyCost?]) -> Deal {
-  require costs.size == line.size
-  claim if succeeds {
-    result.channel == channel
-      and result.made_at == now
-      and result.line == line
-      and result.costs == costs
-      and is_arrival_order(channel, line, result.baseline)
-  }
-
-  var deal = Deal(channel, now, line, costs)
-  trade(edit deal)
-  deal
-}
-
 // Makes exchanges until none saves anything. Neighbors go first, so that a saving is divided
 // between just the two ships that produce it wherever that's possible.
-pub fn trade(edit deal: Deal) {
+pub fn make_all(edit deal: Deal) {
   claim has_same_terms(old deal, deal)
 
   var search = Search(deal)

@@ -2,8 +2,6 @@
 part revising_proofs
 
 import error
-import ./deal { Deal }
-import ./exchanges
 import ./minutes { Minute }
 import ./money { HourlyCost }
 import ./promises { is_fair, is_safe_timetable, ship_in }
@@ -13,6 +11,7 @@ import ./revision_promises {
 import ./room { Slot, Turn }
 import ./state { max_revisions, Passage, passage_of, Revision, Round, State }
 import ./timetable { Channel, keeps_gap, may_enter }
+import ./trading
 
 // The emergency has just been put in the round, or declared one. A refusal here undoes that.
 pub fn revise(
@@ -74,7 +73,7 @@ pub fn revise(
   }
 
   costs = state.unseal(round_id, slots.map(slot => slot.turn.ship_id))
-  made = Revision { emergency_id, passages: trade(round.channel, now, slots, costs) }
+  made = Revision { emergency_id, passages: trade_slots(round.channel, now, slots, costs) }
   proof revision_is_sound(
     state,
     round_id,
@@ -123,30 +122,21 @@ fn turns_in(
 }
 
 // The ships that made room trade from their baselines, and none goes before its previous time.
-fn trade(channel: Channel, now: Minute, slots: [Slot], costs: [HourlyCost?]) -> List<Passage> {
+fn trade_slots(
+  channel: Channel,
+  now: Minute,
+  slots: [Slot],
+  costs: [HourlyCost?],
+) -> List<Passage> {
   require costs.size == slots.size
   proved require room.are_safe(channel, slots)
   claim is_traded(channel, slots, costs, result)
 
-  var deal = Deal.starting_from(
-    channel,
-    now,
-    slots.map(slot => slot.turn.waiting_ship()),
-    List.filled_by(slots.size, i => if slots[i].turn.group is :makes_room(_) {
-      costs[i]
-    } else {
-      none
-    }),
-    slots.map(slot => slot.baseline),
-  )
-
-  exchanges.trade(edit deal)
-  List.filled_by(slots.size, i => {
-    Passage {
-      ship_id: slots[i].turn.ship_id,
-      baseline: slots[i].baseline,
-      start: deal.starts[i],
-      payment: deal.payments[i],
-    }
+  ids = slots.map(slot => slot.turn.ship_id)
+  ships = slots.map(slot => slot.turn.waiting_ship())
+  trading_costs = List.filled_by(slots.size, i => {
+    if slots[i].turn.group is :makes_room(_) { costs[i] } else { none }
   })
+
+  trading.trade(channel, now, ids, ships, trading_costs, slots.map(slot => slot.baseline))
 }
