@@ -2,7 +2,7 @@
 // whatever exchanges are proposed.
 import ./minutes { Minute }
 import ./money { HourlyCost, Move }
-import ./timetable { Channel, is_safe, keeps_gap, may_enter, Ship }
+import ./timetable { Channel, has_entered, is_safe, keeps_gap, may_enter, Ship }
 
 // Each list has an item for each ship in the line. A cost is none if its agent stated none.
 pub type Deal {
@@ -100,7 +100,8 @@ pub fn Deal.new(
 pub fn Deal.trading_cost(self, index: Size) -> HourlyCost? {
   require index < @line.size
 
-  if @line[index].is_emergency or @baseline[index] <= @made_at { none } else { @costs[index] }
+  if @line[index].is_emergency or has_entered(@baseline[index], @made_at) { return none }
+  @costs[index]
 }
 
 // Moves the ships to `starts` and divides the saving. Returns false, and changes nothing, if that

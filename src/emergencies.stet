@@ -7,7 +7,7 @@ import ./minutes { WholeMinute }
 import ./revising
 import ./ships { Details, TideWindows }
 import ./state { database, passage_of, Round, ShipName, State }
-import ./timetable { Crossing }
+import ./timetable { Crossing, has_entered }
 
 pub fn add_routes(edit router: http.Router<Text>) {
   // A revision is as much work as closing.
@@ -88,8 +88,8 @@ fn declare(
   database.write(request, center, (state, tx) => {
     (round, now) = (closed_round(state, round_id), minutes.current(tx.now))
     var entry = error.found(state.ships.get((round_id, ship_id)))
-    has_entered = passage_of(ship_id, round.latest()) is some(passage) and passage.start <= now
-    if entry.ship.is_emergency or has_entered {
+    previous = passage_of(ship_id, round.latest())
+    if entry.ship.is_emergency or (previous is some(was) and has_entered(was.start, now)) {
       fail error.conflict("the ship is already an emergency, or has entered", code: "not_waiting")
     }
 

@@ -1,7 +1,7 @@
 // Making room for an emergency in a closed round, which gives each ship its baseline or holds it
 // over. Nothing here knows about costs, so no payment can have a say in either.
 import ./minutes { Minute }
-import ./timetable { Channel, first_free, keeps_gap, may_enter, Ship }
+import ./timetable { Channel, first_free, has_entered, keeps_gap, may_enter, Ship }
 
 // The order in which a revision gives out times. Of the ships that make room, the one whose tide
 // ends soonest goes first.
@@ -22,7 +22,7 @@ pub fn turn_from(
   ship: Ship,
   now: Minute,
 ) -> Turn {
-  if previous <= now or ship.is_emergency {
+  if has_entered(previous, now) or ship.is_emergency {
     return Turn { ship_id, ship, group: :stays, earliest: previous }
   }
 

@@ -89,6 +89,9 @@ pub spec fn is_arrival_order(channel: Channel, line: [Ship], starts: [Int]) -> B
   }
 }
 
+// A ship counts as having entered from the first second of its minute.
+pub fn has_entered(start: Minute, now: Minute) -> Bool { start <= now }
+
 // The time from this ship's entry until the next may enter.
 pub fn Channel.time_held(self, ship: Ship) -> Int { ship.crossing + @gap }
 
