@@ -3,9 +3,11 @@ import error
 import json { Json }
 import server/http { Created, Reply, Request, Response, Staff }
 import server/verbs { Verbs }
+import ./entries
 import ./minutes { WholeMinute }
 import ./revising
-import ./ships { Details, TideWindows }
+import ./ship_details { Details, TideWindows }
+import ./ship_replies
 import ./state { database, passage_of, Round, ShipName, State }
 import ./timetable { Crossing, has_entered }
 
@@ -65,12 +67,12 @@ fn enter(
 
   database.write(request, center, (state, tx) => {
     _ = closed_round(state, round_id)
-    entry = ships.new_entry(tx, new.agent, new.details())
+    entry = entries.new_entry(tx, new.agent, new.details())
     ship_id = tx.new_id()
     state.ships.insert((round_id, ship_id), entry)
-    ships.require_own_name(state, round_id, ship_id, new.name)
+    entries.require_own_name(state, round_id, ship_id, new.name)
     revising.revise(edit state, round_id, ship_id, minutes.current(tx.now), leave.is_given())
-    Created(ships.confirm(state, round_id, ship_id)).respond()
+    Created(ship_replies.confirm(state, round_id, ship_id)).respond()
   })
 }
 
@@ -96,6 +98,6 @@ fn declare(
     entry.ship.is_emergency = true
     state.ships.put((round_id, ship_id), entry)
     revising.revise(edit state, round_id, ship_id, now, leave.is_given())
-    http.json_of(200, ships.confirm(state, round_id, ship_id))
+    http.json_of(200, ship_replies.confirm(state, round_id, ship_id))
   })
 }

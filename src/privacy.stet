@@ -4,7 +4,7 @@ import server/http { SignedIn }
 import ./costs { CostResponse }
 import ./money { HourlyCost }
 import ./rounds { RoundResponse, RoundsResponse, Wanted }
-import ./ships { ShipResponse }
+import ./ship_replies { ShipResponse }
 import ./state { State }
 
 // Every GET route that reads the stored data, with its inputs. Add a case for each new one.
@@ -28,8 +28,8 @@ fn outcome_of(state: State, caller: SignedIn<Text>, get: Get) -> Outcome {
     match get {
       :all_rounds(wanted) => :all_rounds(rounds.page_of(state, wanted))
       :round(round_id) => :round(rounds.round_for(state, round_id))
-      :all_ships(round_id) => :all_ships(ships.ships_for(state, caller, round_id))
-      :ship(round_id, ship_id) => :ship(ships.ship_for(state, caller, round_id, ship_id))
+      :all_ships(round_id) => :all_ships(ship_replies.ships_for(state, caller, round_id))
+      :ship(round_id, ship_id) => :ship(ship_replies.ship_for(state, caller, round_id, ship_id))
       :cost(round_id, ship_id) => :cost(costs.cost_for(state, caller, round_id, ship_id))
     }
   } catch refusal {

@@ -15,7 +15,7 @@ pub fn handover_changes_no_ship(
   round = error.found(state.rounds.get(round_id))
   entry = error.found(state.ships.get((round_id, ship_id)))
   before = state.line(round_id)
-  handed = new_entry(tx, agent_name, details_of(entry))
+  handed = entries.new_entry(tx, agent_name, details_of(entry))
   prove handed.name == entry.name and handed.ship == entry.ship
   state.ships.put((round_id, ship_id), handed)
   after = state.line(round_id)
@@ -24,7 +24,8 @@ pub fn handover_changes_no_ship(
   prove has_all(after, before)
   proof only_one_line(before, after)
   prove before.map(((_, each)) => each.ship) == after.map(((_, each)) => each.ship)
-  (was, now) = (arrival_order(round, before), arrival_order(round, after))
+  was = entries.require_time_for_all(round, before)
+  now = entries.require_time_for_all(round, after)
   proof_only(are_same_lines(before, after) and was == now)
 }
 
