@@ -67,12 +67,9 @@ fn enter(
 
   database.write(request, center, (state, tx) => {
     _ = closed_round(state, round_id)
-    entry = entries.new_entry(tx, new.agent, new.details())
-    ship_id = tx.new_id()
-    state.ships.insert((round_id, ship_id), entry)
-    entries.require_own_name(state, round_id, ship_id, new.name)
+    ship_id = entries.add(edit state, edit tx, round_id, new.agent, new.details())
     revising.revise(edit state, round_id, ship_id, minutes.current(tx.now), leave.is_given())
-    Created(ship_replies.confirm(state, round_id, ship_id)).respond()
+    Created(ship_replies.in_revised_round(state, round_id, ship_id)).respond()
   })
 }
 
@@ -98,6 +95,6 @@ fn declare(
     entry.ship.is_emergency = true
     state.ships.put((round_id, ship_id), entry)
     revising.revise(edit state, round_id, ship_id, now, leave.is_given())
-    http.json_of(200, ship_replies.confirm(state, round_id, ship_id))
+    http.json_of(200, ship_replies.in_revised_round(state, round_id, ship_id))
   })
 }

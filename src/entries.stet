@@ -7,6 +7,21 @@ import ./ship_details { Details }
 import ./state { center_role, Entry, Round, State }
 import ./timetable
 
+// Enters a new ship in the round, and returns its id.
+pub fn add(
+  edit state: State,
+  edit tx: Tx,
+  round_id: Str,
+  agent_name: Str,
+  details: Details,
+) -> Text {
+  entry = new_entry(tx, agent_name, details)
+  ship_id = tx.new_id()
+  state.ships.insert((round_id, ship_id), entry)
+  require_own_name(state, round_id, ship_id, details.name)
+  ship_id
+}
+
 pub fn new_entry(tx: Tx, agent_name: Str, details: Details) -> Entry {
   agent = error.check_field("agent", tx.members.by_name(agent_name), "has no account")
   error.check(agent.role < center_role, "the center can't be a ship's agent")

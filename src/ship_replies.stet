@@ -10,7 +10,7 @@ import ./entries
 import ./history { Step }
 import ./minutes { Minute }
 import ./ship_details { Details, details_of }
-import ./state { center_role, Entry, State }
+import ./state { center_role, Entry, Round, State }
 import ./timetable { Ship }
 
 // A ship's latest times, which a held-over ship lacks, and its net amount. At most one of the two
@@ -90,17 +90,18 @@ fn Placed.rank(self) -> (Bool, Minute, Text) {
   (false, start, @id)
 }
 
+fn placed_by_history(round: Round, id: Str, entry: Entry) -> Placed {
+  steps = history.steps_of(round, id)
+  baseline = steps.first()?.baseline else panic("closing or a revision gave each ship a time")
+  Placed { id, entry, baseline, steps }
+}
+
 // An open round's ships are in arrival order, and a closed round's as `Placed.rank` has them.
 fn placed_ships(state: State, round_id: Str) -> List<Placed> {
   round = error.found(state.rounds.get(round_id))
   line = state.line(round_id)
   if round.is_closed() {
-    placed = line.map(((id, entry)) => {
-      steps = history.steps_of(round, id)
-      baseline = steps.first()?.baseline else panic("closing or a revision gave each ship a time")
-      Placed { id, entry, baseline, steps }
-    })
-
+    placed = line.map(((id, entry)) => placed_by_history(round, id, entry))
     return placed.sorted_by(each => each.rank())
   }
 
@@ -113,11 +114,19 @@ fn placed_ships(state: State, round_id: Str) -> List<Placed> {
   })
 }
 
-// The reply for a ship that has just been put in its round. A refusal here undoes that.
-pub fn confirm(state: State, round_id: Str, ship_id: Str) -> ShipResponse {
-  ships = placed_ships(state, round_id)
-  placed = ships.first_where(each => each.id == ship_id) else panic("the ship has just been put")
-  placed.response()
+// The reply to a write in an open round, whose `line` has these `starts` under arrival order.
+pub fn in_open_round(line: [(Text, Entry)], starts: [Minute], ship_id: Str) -> ShipResponse {
+  require starts.size == line.size
+
+  index = line.find_where(((id, _)) => id == ship_id) else panic("the ship has just been put")
+  Placed { id: ship_id, entry: line[index].1, baseline: starts[index], steps: [] }.response()
+}
+
+// The reply to a revision, which shows its emergency.
+pub fn in_revised_round(state: State, round_id: Str, ship_id: Str) -> ShipResponse {
+  round = state.rounds.get(round_id) else panic("the round has just been revised")
+  entry = state.ships.get((round_id, ship_id)) else panic("the ship has just been put")
+  placed_by_history(round, ship_id, entry).response()
 }
 
 pub fn ships_for(state: State, caller: SignedIn<Text>, round_id: Str) -> List<ShipResponse> {

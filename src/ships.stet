@@ -25,12 +25,11 @@ data NewShip is Json { agent: Text, details: format.Flat<Details> }
 
 fn enter(center: Staff<Text>, request: Request, round_id: Str, new: NewShip) -> Response {
   database.write(request, center, (state, tx) => {
-    _ = state.open_round(round_id, tx.now)
-    entry = entries.new_entry(tx, new.agent, new.details.value)
-    ship_id = tx.new_id()
-    state.ships.insert((round_id, ship_id), entry)
-    entries.require_own_name(state, round_id, ship_id, new.details.value.name)
-    Created(ship_replies.confirm(state, round_id, ship_id)).respond()
+    round = state.open_round(round_id, tx.now)
+    ship_id = entries.add(edit state, edit tx, round_id, new.agent, new.details.value)
+    line = state.line(round_id)
+    starts = entries.require_time_for_all(round, line)
+    Created(ship_replies.in_open_round(line, starts, ship_id)).respond()
   })
 }
 
@@ -42,13 +41,15 @@ fn amend(
   patch: http.Patch<NewShip>,
 ) -> Response {
   database.write(request, center, (state, tx) => {
-    _ = state.open_round(round_id, tx.now)
+    round = state.open_round(round_id, tx.now)
     entry = error.found(state.ships.get((round_id, ship_id)))
     was = NewShip { agent: entry.agent_name, details: format.Flat(details_of(entry)) }
     new = patch.applied_to(was)
     state.ships.put((round_id, ship_id), entries.new_entry(tx, new.agent, new.details.value))
     entries.require_own_name(state, round_id, ship_id, new.details.value.name)
-    http.json_of(200, ship_replies.confirm(state, round_id, ship_id))
+    line = state.line(round_id)
+    starts = entries.require_time_for_all(round, line)
+    http.json_of(200, ship_replies.in_open_round(line, starts, ship_id))
   })
 }
 
