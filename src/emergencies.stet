@@ -41,9 +41,9 @@ fn NewEmergency.details(self) -> Details {
 type TrueOrFalse = Text where it == "true" or it == "false", "must be true or false"
 
 // Nothing undoes a hold-over, so the center has to allow it.
-data Leave is http.Query { may_hold_over: TrueOrFalse = "false" }
+data Permission is http.Query { may_hold_over: TrueOrFalse = "false" }
 
-fn Leave.is_given(self) -> Bool { @may_hold_over == "true" }
+fn Permission.is_given(self) -> Bool { @may_hold_over == "true" }
 
 fn closed_round(state: State, round_id: Str) -> Round {
   round = error.found(state.rounds.get(round_id))
@@ -58,17 +58,17 @@ fn enter(
   center: Staff<Text>,
   request: Request,
   round_id: Str,
-  leave: Leave,
+  permission: Permission,
   new: NewEmergency,
 ) -> Response {
   claim before revising.revise(may_hold_over: allowed) {
-    allowed == (leave.may_hold_over == "true")
+    allowed == (permission.may_hold_over == "true")
   }
 
   database.write(request, center, (state, tx) => {
     _ = closed_round(state, round_id)
     ship_id = entries.add(edit state, edit tx, round_id, new.agent, new.details())
-    revising.revise(edit state, round_id, ship_id, minutes.current(tx.now), leave.is_given())
+    revising.revise(edit state, round_id, ship_id, minutes.current(tx.now), permission.is_given())
     Created(ship_replies.in_revised_round(state, round_id, ship_id)).respond()
   })
 }
@@ -78,10 +78,10 @@ fn declare(
   request: Request,
   round_id: Str,
   ship_id: Str,
-  leave: Leave,
+  permission: Permission,
 ) -> Response {
   claim before revising.revise(may_hold_over: allowed) {
-    allowed == (leave.may_hold_over == "true")
+    allowed == (permission.may_hold_over == "true")
   }
 
   database.write(request, center, (state, tx) => {
@@ -94,7 +94,7 @@ fn declare(
 
     entry.ship.is_emergency = true
     state.ships.put((round_id, ship_id), entry)
-    revising.revise(edit state, round_id, ship_id, now, leave.is_given())
+    revising.revise(edit state, round_id, ship_id, now, permission.is_given())
     http.json_of(200, ship_replies.in_revised_round(state, round_id, ship_id))
   })
 }

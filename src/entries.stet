@@ -3,6 +3,7 @@ import error
 import unicode
 import server/saved_state { Tx }
 import ./minutes { Minute }
+import ./refusals
 import ./ship_details { Details }
 import ./state { center_role, Entry, Round, State }
 import ./timetable
@@ -40,10 +41,10 @@ pub fn require_own_name(state: State, round_id: Str, ship_id: Str, name: Str) {
 // undoes the edit that stranded it.
 pub fn require_time_for_all(round: Round, line: [(Text, Entry)]) -> List<Minute> {
   timetable.arrival_order(round.channel, line.map(((_, entry)) => entry.ship)) catch e {
-    fail error.with_sentence(
-      error.conflict(code: "no_passage"),
+    fail refusals.naming_ship(
+      line[e.index].1.name,
+      "no_passage",
       "that would leave a ship with no passage inside its tide windows and the round",
-      [("ship", line[e.index].1.name)],
     )
   }
 }

@@ -94,7 +94,7 @@ pub proof fn no_two_ships_come_close(
 pub spec fn is_settled(state: State, round_id: Str, channel: Channel, passages: [Passage]) -> Bool {
   opaque
   lists_the_line(state, round_id, passages)
-    and has_true_baselines(state, round_id, channel, passages)
+    and has_arrival_order_baselines(state, round_id, channel, passages)
     and passages.map(passage => passage.payment).sum() == 0
     and every i, passage in passages {
       ship_at_closing(state, round_id, passage.ship_id) is some(ship)
@@ -140,7 +140,7 @@ pub spec fn lists_the_line(state: State, round_id: Str, passages: [Passage]) -> 
 }
 
 // Each ship's baseline is the first safe time that the baselines ahead of it leave.
-pub spec fn has_true_baselines(
+pub spec fn has_arrival_order_baselines(
   state: State,
   round_id: Str,
   channel: Channel,
@@ -194,7 +194,7 @@ pub proof fn baselines_are_true(
     ship_at_closing(state, round_id, passage.ship_id) == some(line[i])
   }
 
-  claim has_true_baselines(state, round_id, channel, passages)
+  claim has_arrival_order_baselines(state, round_id, channel, passages)
 }
 
 // The change left what closing knew of this round's ships, and their costs, as it was.

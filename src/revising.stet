@@ -5,8 +5,9 @@ import error
 import ./minutes { Minute }
 import ./money { HourlyCost }
 import ./promises { is_fair, is_safe_timetable, ship_in }
+import ./refusals
 import ./revision_promises {
-  fits, has_true_baselines, is_sound, keeps_times, Place, place_of, Role, tide_end,
+  fits, has_baselines_from_making_room, is_sound, keeps_times, Place, place_of, Role, tide_end,
 }
 import ./room { Slot, Turn }
 import ./state { max_revisions, Passage, passage_of, Revision, Round, State }
@@ -52,10 +53,10 @@ pub fn revise(
   // As at closing, odd cents go to the ships that were first in line.
   slots = room.make_room(round.channel, turns).sorted_by(slot => slot.turn.place_in_line())
   if not slots.any(slot => slot.turn.ship_id == emergency_id) {
-    fail error.with_sentence(
-      error.conflict(code: "no_passage"),
+    fail refusals.naming_ship(
+      name_of(state, round_id, emergency_id),
+      "no_passage",
       "the emergency has no passage left inside its tide windows and the round",
-      [("ship", name_of(state, round_id, emergency_id))],
     )
   }
 
@@ -65,10 +66,10 @@ pub fn revise(
 
   held_over = round.latest().filter(was => not slots.any(slot => slot.turn.ship_id == was.ship_id))
   if not may_hold_over and held_over.min_by(was => was.start) is some(first) {
-    fail error.with_sentence(
-      error.conflict(code: "would_hold_over"),
+    fail refusals.naming_ship(
+      name_of(state, round_id, first.ship_id),
+      "would_hold_over",
       "that would hold a ship over, which needs may_hold_over=true and can't be undone",
-      [("ship", name_of(state, round_id, first.ship_id))],
     )
   }
 

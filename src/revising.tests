@@ -61,7 +61,8 @@ fn could_all_pass(channel: Channel, placed: [(Ship, Int)], waiting: [Ship]) -> B
   false
 }
 
-// This doesn't look at step 3's order. The ships arrive hourly, and each may have one tide.
+// This doesn't look at the order of making room. The ships arrive hourly, and each may have one
+// tide.
 test "of ships that each take an hour, none is held over if any order fits them all" (
   slacks: List<Small?>,
   urgent_hour: Small,
@@ -99,7 +100,8 @@ test "a tide window that lasts the whole round changes nobody's time or amount" 
   expect after_emergency(widened) == after_emergency(plain)
 }
 
-// The ticket's steps 1 to 4, by trying every minute. It's none if the emergency has no time.
+// README.md's steps 1 to 4 of a revision, by trying every minute. It's none if the emergency has no
+// time.
 fn model_baselines(
   state: State,
   channel: Channel,
@@ -143,7 +145,8 @@ fn model_baselines(
   if baselines.has(emergency_id) { baselines } else { none }
 }
 
-// Checks a revision's trades against the ticket's promises.
+// Checks that a revision's trades are safe and balance, that no ship in `costs` is worse off or
+// earlier than before, and that the others take no part.
 fn check_trades(state: State, channel: Channel, previous: [Passage], costs: Map<Text, Int>) {
   var placed = List<(Ship, Int)>()
   for passage in latest(state) {
@@ -172,7 +175,7 @@ fn refusal_of(edit state: State, id: Str, now: Minute, may_hold_over: Bool) -> (
 }
 
 // An emergency is a new ship, or the number of one to declare. It comes after a wait, and is
-// first tried without leave to hold ships over.
+// first tried without permission to hold ships over.
 test "revisions match a model that tries every minute" (
   drawn: List<(Sketch, Small)>,
   emergencies: List<(Small, Sketch, Small?)>,

@@ -109,5 +109,5 @@ proof fn revision_is_sound(
     }
   }
 
-  prove has_true_baselines(state, round_id, channel, previous, made, now)
+  prove has_baselines_from_making_room(state, round_id, channel, previous, made, now)
 }

@@ -34,7 +34,7 @@ pub spec fn is_sound(
 ) -> Bool {
   opaque
   is_safe_timetable(state, round_id, channel, made.passages)
-    and has_true_baselines(state, round_id, channel, previous, made, now)
+    and has_baselines_from_making_room(state, round_id, channel, previous, made, now)
     and made.passages.map(passage => passage.payment).sum() == 0
     and any passage in made.passages { passage.ship_id == made.emergency_id }
     and keeps_times(state, round_id, previous, made, now)
@@ -126,7 +126,7 @@ pub spec fn tide_end(channel: Channel, ship: Ship, time: Minute) -> Minute {
 
 // Each ship's baseline is the first safe time that the baselines ahead of it leave, and it's only
 // held over if they leave none. No cost comes into this.
-pub spec fn has_true_baselines(
+pub spec fn has_baselines_from_making_room(
   state: State,
   round_id: Str,
   channel: Channel,

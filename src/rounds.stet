@@ -84,7 +84,7 @@ fn cancel(center: Staff<Text>, request: Request, round_id: Str) -> Response {
     _ = state.open_round(round_id, tx.now)
     state.rounds.remove(round_id)
     _ = state.ships.remove_range(:under(round_id))
-    state.remove_costs(round_id)
+    state.remove_round_costs(round_id)
     http.empty(204)
   })
 }

@@ -21,7 +21,7 @@ pub State is saved_state.Stored {
     rounds_are_settled_in_full(before, after, edit tx)
     no_trade_into_the_past(before, after, edit tx)
     entered_ships_stay(before, after, edit tx)
-    rounds_are_apart(before, after, edit tx)
+    rounds_keep_the_gap(before, after, edit tx)
 
     center_hands_over(before, after, edit tx)
     center_edits_ships(before, after, edit tx)

@@ -22,6 +22,7 @@ pub fn State.put_cost(edit self, round_id: Str, ship_id: Str, owner: Str, cost: 
   @costs.put((round_id, ship_id), costs)
 }
 
+// Removes what one agent stated for one ship.
 pub fn State.remove_cost(edit self, round_id: Str, ship_id: Str, owner: Str) {
   claim @cost_stated_by(owner, round_id, ship_id) is none
 
@@ -29,11 +30,15 @@ pub fn State.remove_cost(edit self, round_id: Str, ship_id: Str, owner: Str) {
   _ = @costs.update((round_id, ship_id), costs => { _ = costs.by_agent.swap_remove(owner) })
 }
 
+// Removes what every agent stated for one ship.
 pub fn State.remove_ship_costs(edit self, round_id: Str, ship_id: Str) {
   @costs.remove((round_id, ship_id))
 }
 
-pub fn State.remove_costs(edit self, round_id: Str) { _ = @costs.remove_range(:under(round_id)) }
+// Removes every cost of every ship in the round.
+pub fn State.remove_round_costs(edit self, round_id: Str) {
+  _ = @costs.remove_range(:under(round_id))
+}
 
 // Someone else's cost looks just like one that was never stated.
 pub fn State.own_cost(self, caller: SignedIn<Text>, round_id: Str, ship_id: Str) -> HourlyCost? {

@@ -141,7 +141,7 @@ fn all_trades(before: State, after: State, is_allowed: fn(Passage) -> Bool) -> B
 }
 
 // A round that was saved before the gap counted between rounds can still close.
-fn rounds_are_apart(before: State, after: State, edit tx: Tx) {
+fn rounds_keep_the_gap(before: State, after: State, edit tx: Tx) {
   holds = after.rounds.all_changes(before.rounds, (id, was, new) => {
     round = new else return true
     was?.channel == round.channel or not after.is_channel_taken(id, round.channel)
