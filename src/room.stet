@@ -121,6 +121,7 @@ pub fn make_room(channel: Channel, turns: [Turn]) -> List<Slot> {
 
     invariant every k in 0..done { misses_no_time(order[k], channel, slots) }
 
+    // The turns are sorted, so every slot so far is one that this ship has to keep clear of.
     prove every slot in slots {
       slot.turn.ship_id != turn.ship_id and slot.turn.rank() <= turn.rank()
     }
