@@ -57,6 +57,8 @@ These are the ones that neither SPEC.md nor README.md gives.
   Odd cents of a saving go to the ships that were first in arrival order, in a revision too.
 - The result needn't be the cheapest possible. In a round of over 100 ships or so, the search may
   also reach its limit of work and stop early. The rules above hold all the same.
+- After closing, a reply depends on someone else's cost only through the times and amounts that the
+  caller may see, which are every ship's for the center, and their own ships' for an agent.
 - A cost stays when the center amends its ship, and is deleted with the ship or the round. An agent
   can't retract it while the ship is someone else's.
 - The service says who owes what, and moves no money.
